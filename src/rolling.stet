@@ -2,12 +2,14 @@
 import vectors { vec2 }
 import ./ground { Ground, Vector, inches_per_foot, is_on_green }
 
-// How far the cup is from the ball, in feet. It's always straight ahead.
-pub type Length = Int where 9 <= it <= 15
-
+pub const min_length = 9
+pub const max_length = 15
 pub const max_aim = 72
 pub const min_strength = 24
 pub const max_strength = 360
+
+// How far the cup is from the ball, in feet. It's always straight ahead.
+pub type Length = Int where min_length <= it <= max_length
 
 // Inches to the right of the cup's center, or to its left if it's negative.
 pub type Aim = Int where -max_aim <= it <= max_aim

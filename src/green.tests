@@ -1,0 +1,30 @@
+import vectors { vec2 }
+
+test "every green is holed by a putt that the keys can choose" (number: Number) {
+  green = Green.new(number)
+  expect roll(green.ground, green.length, green.best).is_holed
+  expect green.best.aim % aim_step == 0 and green.best.strength % strength_step == 0
+}
+
+test "the best putt would stop a little past the cup" (number: Number) {
+  green = Green.new(number)
+  rest = rolling.resting_place(rolling.path_without_cup(green.ground, green.length, green.best))
+  expect 0.0 < rest.y - F64(green.length) < 2.0
+}
+
+test "the high side is the uphill side of the cup" (number: Number) {
+  green = Green.new(number)
+  cup = cup_at(green.length)
+  aside = vec2(0.25 * F64(green.high_side().sign), 0.0)
+  expect green.ground.height_at(cup + aside) > green.ground.height_at(cup - aside)
+}
+
+test "a number always gives the same green" (number: Number) {
+  expect Green.new(number) == Green.new(number)
+}
+
+test "greens differ in length and in the way that they curve" {
+  greens = List.filled_by(40, index => Green.new(index + 1))
+  expect 12 <= greens.count(green => green.high_side() is :left) <= 28
+  expect Set.of(greens.map(green => green.length)).size == 7
+}
