@@ -1,0 +1,57 @@
+// A picture of the green from above. A foot is two columns wide and one row tall.
+import vectors { vec2 }
+import extra/tui { Color, Frame, Style }
+import ./ground { Vector, far_edge, half_width, is_on_green, near_edge }
+
+pub const columns = 4 * half_width + 3
+pub const rows = far_edge - near_edge + 1
+
+const rough = Style { color: :rgb(44, 116, 56), background: :rgb(10, 48, 20), dim: true }
+
+data Cell { glyph: Char, style: Style }
+
+pub type Chart { cells: List<Cell> } where cells.size == columns * rows
+
+// `grass` gives the color of the green at a point.
+pub fn Chart.new(grass: fn(Vector) -> Color) -> Chart {
+  cells = List.filled_by(columns * rows, index => {
+    center = point_at(F64(index % columns) + 0.5, F64(index / columns) + 0.5)
+    if is_on_green(center) {
+      Cell { glyph: ' ', style: Style { background: grass(center) } }
+    } else {
+      Cell { glyph: ',', style: rough }
+    }
+  })
+
+  Chart { cells }
+}
+
+// Converts from columns and rows, which are counted from the chart's top left corner.
+fn point_at(column: F64, row: F64) -> Vector {
+  vec2((column - F64(columns) / 2.0) / 2.0, F64(far_edge) + 0.5 - row)
+}
+
+fn place_of(point: Vector) -> Vector {
+  vec2(point.x * 2.0 + F64(columns) / 2.0, F64(far_edge) + 0.5 - point.y)
+}
+
+// A ball in the rough can be just off the chart, and is then drawn at its edge.
+fn index_of(point: Vector) -> Size {
+  place = place_of(point)
+  place.y.to_int_clamped(0, rows - 1) * columns + place.x.to_int_clamped(0, columns - 1)
+}
+
+// Centers the text on the point. The grass shows through, unless the style has a background.
+pub fn Chart.mark(edit self, point: Vector, text: Str, style: Style) {
+  for at, glyph in text.char_list() {
+    edit cell = @cells[index_of(point + vec2(F64(at - text.char_count() / 2) / 2.0, 0.0))]
+    background = if style.background is :usual { cell.style.background } else { style.background }
+    cell = Cell { glyph, style: Style { ..style, background } }
+  }
+}
+
+pub fn Chart.paint(self, edit frame: Frame) {
+  for index, cell in @cells {
+    frame.put(index % columns, index / columns, "{cell.glyph}", cell.style)
+  }
+}
