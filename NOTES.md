@@ -2,7 +2,7 @@
 
 ## Open questions
 - **Does "only the rough tilt under the player's feet" allow a trail of earlier readings?** Taken as no. Her footprints stay on the green, but she has to remember what she felt there.
-- **What is "the stretch that bent the ball most"?** Taken as the three feet, before the ball passes the cup, in which the slope gave it the most sideways speed. Going by the angle that it turned would nearly always mark its last dying inches.
+- **What is "the stretch that bent the ball most"?** Taken as the three feet of its path whose turn moved it farthest off its line by the time it reached the cup. Going by the angle alone would nearly always mark its last dying feet.
 - **Is a putt that is both short and wide "short"?** Taken as yes: a ball that never gets level with the cup is short, on whichever side it stops.
 - **Does her record outlast a sitting?** Taken as yes, since a habit takes many putts to show.
 

@@ -1,0 +1,84 @@
+// A putt that has been struck, and what there is to learn from it.
+import ./green { Green }
+import ./ground { Vector }
+import ./rolling { Ball, Path, Putt, Roll, tick_at_cup }
+
+pub table Outcome | title: Str {
+  holed           | "Holed"
+  missed_high     | "Missed high"
+  missed_low      | "Missed low"
+  short           | "Short"
+}
+
+// In feet.
+const stretch_length = 3.0
+const reach_of_feet = 1.0
+
+// `bend` is the stretch of the path that bent the ball most.
+pub data Shot { putt: Putt, path: Path, outcome: Outcome, bend: Stretch }
+
+// A stretch of a path, by its first and last ticks. `drift` is how many feet to the right its turn
+// had moved the ball by the time that it reached the cup, or stopped short.
+pub data Stretch { first: Size, last: Size, drift: F64 } where first <= last
+
+pub fn Shot.new(green: Green, putt: Putt) -> Shot uses nothing {
+  rolled = rolling.roll(green.ground, green.length, putt)
+
+  // What the ball does once it's past the cup has no bearing on the putt.
+  end = tick_at_cup(rolled.path, green.length) else rolled.path.size - 1
+  bend = greatest_bend(rolled.path[..end + 1])
+  Shot { putt, path: rolled.path, outcome: outcome_of(green, rolled), bend }
+}
+
+// A ball that runs over the very center of the cup counts as high, since it didn't fall away.
+fn outcome_of(green: Green, rolled: Roll) -> Outcome {
+  claim (result is :holed) == rolled.is_holed
+  claim (result is :short)
+    == (not rolled.is_holed and not rolled.path.any(ball => ball.position.y >= F64(green.length)))
+
+  if rolled.is_holed { return :holed }
+  tick = tick_at_cup(rolled.path, green.length) else return :short
+  if rolled.path[tick].position.x * F64(green.high_side().sign) < 0.0 {
+    :missed_low
+  } else {
+    :missed_high
+  }
+}
+
+// Finds the stretch that moved the ball farthest off its line by the end of the path. A turn moves
+// it by its angle times the distance that's left to roll. Going by the angle alone would nearly
+// always pick the last few feet, where the ball is slow and a turn hardly matters.
+fn greatest_bend(path: Path) -> Stretch {
+  // These are running totals, with an entry for each tick.
+  var distances: List<F64> = [0.0], drifts: List<F64> = [0.0]
+  for tick in 1..path.size {
+    distances.push(distances[tick - 1] + (path[tick].position - path[tick - 1].position).length())
+  }
+
+  end = path.size - 1
+  for tick in 1..path.size {
+    turn_right = heading(path[tick]).cross(heading(path[tick - 1]))
+    drifts.push(drifts[tick - 1] + turn_right * (distances[end] - distances[tick - 1]))
+  }
+
+  stretches = List.filled_by(path.size, first => {
+    last =
+      distances[..end].partition_point(distance => distance < distances[first] + stretch_length)
+    Stretch { first, last, drift: drifts[last] - drifts[first] }
+  })
+
+  // The first is a candidate even if the whole path is shorter than a stretch.
+  stretches
+      .filter(stretch => stretch.first == 0 or stretch.last < end)
+      .max_by(stretch => stretch.drift.abs())
+    else panic("a path isn't empty")
+}
+
+fn heading(ball: Ball) -> Vector { ball.velocity.normalize_or_zero() }
+
+pub fn Shot.bend_path(self) -> [Ball] { @path[@bend.first..@bend.last + 1] }
+
+// Returns whether someone who stood at this point would have felt the stretch that bent the ball.
+pub fn Shot.is_at_bend(self, point: Vector) -> Bool {
+  @bend_path().any(ball => (ball.position - point).length() <= reach_of_feet)
+}
