@@ -13,7 +13,7 @@ pub const strength_step = 6
 pub const best_overrun = 1.0
 
 // A green has to curve enough to be worth reading, and to have a clear high side at its cup.
-const min_curve = 6
+const min_curve = 10
 const max_curve = 48
 const min_slope_across_cup = 0.005
 

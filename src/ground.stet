@@ -76,11 +76,12 @@ pub fn Ground.random(edit rng: Rng) -> Ground {
 }
 
 fn random_mound(edit rng: Rng) -> Mound {
-  center = vec2(between(edit rng, -8.0, 8.0), between(edit rng, F64(near_edge), F64(far_edge)))
-  radius = between(edit rng, 4.5, 9.0)
+  center = vec2(between(edit rng, -7.0, 7.0), between(edit rng, F64(near_edge), F64(far_edge)))
+  radius = between(edit rng, 4.0, 8.0)
 
-  // A mound's steepest slope is 1.7 times its height over its radius, so this makes it 1% to 2.2%.
-  height = radius * between(edit rng, 0.006, 0.013)
+  // A mound's steepest slope is 1.7 times its height over its radius, so this makes it 1.4% to
+  // 2.7%.
+  height = radius * between(edit rng, 0.008, 0.016)
   Mound { center, radius, height: if rng.chance(0.5) { height } else { -height } }
 }
 

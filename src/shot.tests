@@ -11,14 +11,21 @@ fn shot_off_best(green: Green, higher: Int, harder: Int) -> Shot {
 test "each way to err has its outcome" (number: Number) {
   green = Green(number)
   expect shot_off_best(green, 0, 0).outcome == :holed
-  expect shot_off_best(green, -8, 12).outcome == :missed_low
-  expect shot_off_best(green, 8, 24).outcome == :missed_high
+  expect shot_off_best(green, -green.allowance(green.best) - 2, 36).outcome == :missed_low
+  expect shot_off_best(green, 8, 48).outcome == :missed_high
   expect shot_off_best(green, 0, -36).outcome == :short
+}
+
+test "a firmer putt can drop with less curve" {
+  green = Green(3064581671074767844)
+  expect shot_off_best(green, -8, 0).outcome == :missed_low
+  expect shot_off_best(green, -8, 12).outcome == :holed
 }
 
 test "a near miss is high just if it passes uphill of the cup" (number: Number, is_higher: Bool) {
   green = Green(number)
   shot = shot_off_best(green, if is_higher { 6 } else { -6 }, 6)
+  if shot.outcome is :holed { return }
   passing = shot.path.first_where(ball => ball.position.y >= F64(green.length)) else return
   rise = green.ground.height_at(vec2(passing.position.x, F64(green.length)))
     - green.ground.height_at(rolling.cup_at(green.length))
