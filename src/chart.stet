@@ -8,7 +8,12 @@ pub const rows = far_edge - near_edge + 1
 
 const rough = Style { color: :rgb(44, 116, 56), background: :rgb(10, 48, 20), dim: true }
 
-data Cell { glyph: Char, style: Style }
+// A Braille character has two columns of four dots, so a dot is three inches square.
+const blank_braille: u32 = 0x2800
+const braille_bits: [[u8; 2]; 4] = [[0x01, 0x08], [0x02, 0x10], [0x04, 0x20], [0x40, 0x80]]
+
+// A cell shows its dots if it has any, and otherwise its glyph.
+data Cell { glyph: Char, style: Style, dots: u8 = 0 }
 
 pub type Chart { cells: List<Cell> } where cells.size == columns * rows
 
@@ -41,17 +46,37 @@ fn index_of(point: Vector) -> Size {
   place.y.to_int_clamped(0, rows - 1) * columns + place.x.to_int_clamped(0, columns - 1)
 }
 
-// Centers the text on the point. The grass shows through, unless the style has a background.
+// Centers the text on the point.
 pub fn Chart.mark(edit self, point: Vector, text: Str, style: Style) {
   for at, glyph in text.char_list() {
     edit cell = @cells[index_of(point + vec2(F64(at - text.char_count() / 2) / 2.0, 0.0))]
-    background = if style.background is :usual { cell.style.background } else { style.background }
-    cell = Cell { glyph, style: Style { ..style, background } }
+    cell = Cell { glyph, style: cell.restyled(style) }
   }
+}
+
+// A cell has one style, so a dot takes the place of any there that have another.
+pub fn Chart.dot(edit self, point: Vector, style: Style) {
+  if not is_on_green(point) { return }
+  place = place_of(point)
+  across = (place.x.floor_mod(1.0) * 2.0).to_int_clamped(0, 1)
+  down = (place.y.floor_mod(1.0) * 4.0).to_int_clamped(0, 3)
+  edit cell = @cells[index_of(point)]
+  if cell.style != cell.restyled(style) { cell = Cell { glyph: ' ', style: cell.restyled(style) } }
+  cell.dots |= braille_bits[down][across]
+}
+
+// The grass shows through, unless the style has a background.
+fn Cell.restyled(self, style: Style) -> Style {
+  if style.background is :usual { Style { ..style, background: @style.background } } else { style }
+}
+
+fn Cell.shown(self) -> Char {
+  if @dots == 0 { return @glyph }
+  Char.of(blank_braille + u32(@dots)) else panic("each pattern of dots is a character")
 }
 
 pub fn Chart.paint(self, edit frame: Frame) {
   for index, cell in @cells {
-    frame.put(index % columns, index / columns, "{cell.glyph}", cell.style)
+    frame.put(index % columns, index / columns, "{cell.shown()}", cell.style)
   }
 }

@@ -10,7 +10,7 @@ pub const aim_step = 2
 pub const strength_step = 6
 
 // The best putt would stop this many feet past the cup, if the cup weren't there.
-pub const best_overrun = 1.0
+const best_overrun = 1
 
 // A green has to curve enough to be worth reading, and to have a clear high side at its cup.
 const min_curve = 10
@@ -51,6 +51,11 @@ pub fn Green.high_side(self) -> Side {
 // Returns the inches by which a putt is aimed toward the high side.
 pub fn Green.allowance(self, putt: Putt) -> Aim { putt.aim * @high_side().sign }
 
+// The best putt if the green were level, which gives nothing away.
+pub fn Green.level_putt(self) -> Putt { level_putt(@length) }
+
+fn level_putt(length: Length) -> Putt { Putt { aim: 0, strength: (length + best_overrun) * 12 } }
+
 fn Green.is_fair(self) -> Bool {
   rise_to_high_side = -@ground.fall_at(cup_at(@length)).x * F64(@high_side().sign)
   min_curve <= @allowance(@best) <= max_curve
@@ -61,7 +66,7 @@ fn Green.is_fair(self) -> Bool {
 // Corrects a putt by each of its misses in turn, as a golfer would. It's only a proposal, since it
 // may not settle on a putt that drops.
 fn propose_putt(ground: Ground, length: Length) -> Putt? {
-  var putt = Putt { aim: 0, strength: (length + 1) * 12 }
+  var putt = level_putt(length)
   for _ in 0..8 {
     path = rolling.path_without_cup(ground, length, putt)
     at_cup = path[rolling.tick_at_cup(path, length) else path.size - 1].position
@@ -69,7 +74,7 @@ fn propose_putt(ground: Ground, length: Length) -> Putt? {
     putt = Putt {
       aim: try Aim.of(putt.aim - try in_steps(at_cup.x, aim_step)),
       strength: try Strength.of(
-        putt.strength + try in_steps(best_overrun - overrun, strength_step)
+        putt.strength + try in_steps(F64(best_overrun) - overrun, strength_step)
       ),
     }
   }

@@ -1,6 +1,8 @@
 // The words beside the chart at each stage of a putt.
 import extra/term_ui as ui
 import extra/tui { Style }
+import ./rolling { Aim, Putt }
+import ./shot { Shot }
 import ./stroll { Stroll, Tilt, max_steps }
 
 pub const muted = Style { dim: true }
@@ -59,3 +61,44 @@ table steepness(percent: Int) -> Str {
   3    => "strongly"
   else => "steeply"
 }
+
+pub fn aiming(putt: Putt) {
+  ui.column(() => {
+    heading("Aim")
+    ui.label("◀ {aim_words(putt.aim)} ▶")
+  })
+
+  ui.column(() => {
+    heading("Strength")
+    ui.label("▼ {length_words(putt.strength)} on level ground ▲")
+  })
+
+  ui.text(
+    "Aim uphill of the cup, about 8 in for each 1% across a 12 ft putt. "
+      + "Add about 2 ft for each 1% uphill, and take it off downhill.",
+    style: muted,
+  )
+}
+
+pub fn rolling(putt: Putt) {
+  ui.column(() => {
+    heading("Rolling")
+    ui.label(putt_words(putt))
+  })
+}
+
+pub fn reviewing(shot: Shot) { heading(shot.outcome.title) }
+
+fn putt_words(putt: Putt) -> Text { "{aim_words(putt.aim)}, {length_words(putt.strength)}" }
+
+fn aim_words(aim: Aim) -> Text {
+  if aim == 0 { "straight" } else { "{aim.abs()} in {if aim < 0 { "left" } else { "right" }}" }
+}
+
+fn length_words(inches: Int) -> Text {
+  if inches < 12 { return "{inches} in" }
+  if inches % 12 == 0 { "{inches / 12} ft" } else { "{inches / 12} ft {inches % 12} in" }
+}
+
+expect putt_words(Putt { aim: -14, strength: 150 }) == "14 in left, 12 ft 6 in"
+expect putt_words(Putt { aim: 0, strength: 144 }) == "straight, 12 ft"

@@ -1,14 +1,16 @@
 // How the screen is laid out, and what each key does.
 import extra/term_ui as ui
 import extra/tui { Key, Style }
-import ./app { App }
+import ./app { App, Stage }
 import ./chart
 import ./panels
 import ./pictures
+import ./rolling { ticks_per_second }
 import ./stroll { Direction }
 
 const min_columns = 80
 const min_rows = 24
+const ticks_per_frame = 4
 
 // This runs again after every key or timer, so change the state only inside a handler, such as
 // `if ui.is_pressed(…)` or `if ui.every(…)`.
@@ -33,20 +35,59 @@ fn draw(app: App) {
   })
 
   ui.row(height: :fixed(chart.rows), gap: 2, () => {
-    ui.canvas(width: :fixed(chart.columns), (edit frame) => {
-      pictures.walking(app.green.length, app.stroll).paint(edit frame)
-    })
-
-    ui.column(width: :fill, gap: 1, () => panels.walking(app.stroll))
+    ui.canvas(width: :fixed(chart.columns), (edit frame) => picture(app).paint(edit frame))
+    ui.column(width: :fill, gap: 1, () => panel(app))
   })
 
   ui.label("")
-  ui.label("Arrows walk   q quit", style: panels.muted)
+  ui.label("{help(app.stage)}   q quit", style: panels.muted)
 }
 
+// Only the review is given the green. The other stages get its length, and none of its ground.
+fn picture(app: App) -> chart.Chart {
+  match app.stage {
+    :walking => pictures.walking(app.green.length, app.stroll)
+    :aiming => pictures.aiming(app.green.length, app.stroll, app.putt)
+    :rolling(shot, tick) => pictures.rolling(app.green.length, shot.path[..tick + 1])
+    :reviewing(shot) => pictures.rolling(app.green.length, shot.path)
+  }
+}
+
+fn panel(app: App) {
+  match app.stage {
+    :walking => panels.walking(app.stroll)
+    :aiming => panels.aiming(app.putt)
+    :rolling(shot, _) => panels.rolling(shot.putt)
+    :reviewing(shot) => panels.reviewing(shot)
+  }
+}
+
+fn help(stage: Stage) -> Str {
+  match stage {
+    :walking => "Arrows walk   Enter take aim"
+    :aiming => "←→ aim   ↑↓ strength   Space putt   Esc walk on"
+    :rolling(_, _) => "Enter skip"
+    :reviewing(_) => ""
+  }
+}
+
+// Only Space strikes the ball, so that a key that's held too long can't cost her a putt.
 fn handle_keys(edit app: App) {
   for direction in Direction.all {
-    if keys_for(direction).any(key => ui.is_pressed(key)) { app.walk(direction) }
+    if keys_for(direction).any(key => ui.is_pressed(key)) { app.move(direction) }
+  }
+
+  match app.stage {
+    :walking => if ui.is_pressed(:enter) { app.take_aim() }
+    :aiming => {
+      if ui.is_pressed(:escape) { app.walk_on() }
+      if ui.is_pressed(:char(' ')) { app.strike() }
+    }
+    :rolling(_, _) => {
+      if ui.every("roll", 1s * ticks_per_frame / ticks_per_second) { app.roll_on(ticks_per_frame) }
+      if ui.is_pressed(:enter) { app.skip_roll() }
+    }
+    :reviewing(_) => {}
   }
 }
 

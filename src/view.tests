@@ -1,6 +1,7 @@
 // A Session runs the view with no terminal.
 
 const up = "\x1b[A"
+const escape = "\x1b"
 const left = "\x1b[D"
 
 type Player { app: App, session: ui.Session }
@@ -15,8 +16,16 @@ fn Player.frame(edit self) -> tui.Frame {
 
 // Returns the text on the screen after these keys are typed.
 fn Player.press(edit self, keys: Str) -> Text {
-  @session.send_keys(keys)
+  @session.send_keys(keys, uses_alt: false)
   @frame().text()
+}
+
+// Returns the keys that go from the stroll to having this putt lined up.
+fn keys_to_line_up(app: App, putt: rolling.Putt) -> Text {
+  (right, harder) = ((putt.aim - app.putt.aim) / 2, (putt.strength - app.putt.strength) / 6)
+  "\r"
+    + (if right < 0 { "a" } else { "d" }).repeat(right.abs())
+    + (if harder < 0 { "s" } else { "w" }).repeat(harder.abs())
 }
 
 test "arrows and letters walk, and the screen shows the tilt where she stands" {
@@ -31,6 +40,39 @@ test "she's told when the stroll is over" {
   var player = Player(App(1))
   screen = player.press("ad".repeat(15))
   expect screen.contains("0 steps left") and screen.contains("end of your stroll")
+}
+
+test "the arrows set the aim and the strength, up to their limits" {
+  var player = Player(App(1))
+  screen = player.press("\r{left}{left}{up}")
+  expect screen.contains("4 in left") and screen.contains("15 ft 6 in on level ground")
+  _ = player.press("d".repeat(40) + "s".repeat(30))
+  expect player.app.putt == rolling.Putt { aim: 72, strength: 24 }
+}
+
+test "going back to the stroll gives her no more steps" {
+  var player = Player(App(1))
+  expect player.press("www\rww{escape}").contains("17 steps left")
+}
+
+test "only Space strikes the ball, and only once she has taken aim" {
+  var player = Player(App(1))
+  _ = player.press(" \r\r\r")
+  expect player.app.stage is :aiming
+  expect player.press(" ").contains("Rolling")
+}
+
+test "the best putt is watched all the way into the cup" {
+  var player = Player(App(1))
+  _ = player.press(keys_to_line_up(player.app, player.app.green.best) + " ")
+  var screens = Set<Text>()
+  while player.app.stage is :rolling(_, _) {
+    player.session.advance(40ms)
+    screens.add(player.press(""))
+  }
+
+  // The ball is seen on each row, and a row is a foot.
+  expect screens.size > player.app.green.length and player.press("").contains("Holed")
 }
 
 test "a window that's too small says so, and only q works" {
