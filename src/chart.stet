@@ -56,13 +56,26 @@ pub fn Chart.mark(edit self, point: Vector, text: Str, style: Style) {
 
 // A cell has one style, so a dot takes the place of any there that have another.
 pub fn Chart.dot(edit self, point: Vector, style: Style) {
-  if not is_on_green(point) { return }
   place = place_of(point)
   across = (place.x.floor_mod(1.0) * 2.0).to_int_clamped(0, 1)
   down = (place.y.floor_mod(1.0) * 4.0).to_int_clamped(0, 3)
   edit cell = @cells[index_of(point)]
+  if cell.style == rough or not is_on_green(point) { return }
   if cell.style != cell.restyled(style) { cell = Cell { glyph: ' ', style: cell.restyled(style) } }
   cell.dots |= braille_bits[down][across]
+}
+
+// Puts a dot wherever the level differs from that of the next dot to the right or below.
+pub fn Chart.outline(edit self, style: Style, level: fn(Vector) -> F64) {
+  for down in 0..rows * 4 {
+    for across in 0..columns * 2 {
+      point = point_at((F64(across) + 0.5) / 2.0, (F64(down) + 0.5) / 4.0)
+      here = level(point)
+      if here != level(point + vec2(0.25, 0.0)) or here != level(point - vec2(0.0, 0.25)) {
+        @dot(point, style)
+      }
+    }
+  }
 }
 
 // The grass shows through, unless the style has a background.

@@ -1,7 +1,10 @@
 // The words beside the chart at each stage of a putt.
 import extra/term_ui as ui
-import extra/tui { Style }
-import ./rolling { Aim, Putt }
+import extra/tui { Run, Style }
+import ./green { Green }
+import ./ground { inches_per_foot }
+import ./pictures
+import ./rolling { Putt }
 import ./shot { Shot }
 import ./stroll { Stroll, Tilt, max_steps }
 
@@ -65,7 +68,7 @@ table steepness(percent: Int) -> Str {
 pub fn aiming(putt: Putt) {
   ui.column(() => {
     heading("Aim")
-    ui.label("◀ {aim_words(putt.aim)} ▶")
+    ui.label("◀ {sideways_words(putt.aim)} {if putt.aim == 0 { "at" } else { "of" }} the cup ▶")
   })
 
   ui.column(() => {
@@ -87,12 +90,73 @@ pub fn rolling(putt: Putt) {
   })
 }
 
-pub fn reviewing(shot: Shot) { heading(shot.outcome.title) }
+pub fn reviewing(green: Green, stroll: Stroll, shot: Shot) {
+  ui.column(() => {
+    heading(shot.outcome.title)
+    ui.label(finish_words(green, shot))
+  })
 
-fn putt_words(putt: Putt) -> Text { "{aim_words(putt.aim)}, {length_words(putt.strength)}" }
+  ui.column(() => {
+    legend("⠒⠒", pictures.ball, "You   {putt_words(shot.putt)}")
+    legend("⠒⠒", pictures.best_line, "Best  {putt_words(green.best)}")
+  })
 
-fn aim_words(aim: Aim) -> Text {
-  if aim == 0 { "straight" } else { "{aim.abs()} in {if aim < 0 { "left" } else { "right" }}" }
+  ui.column(() => {
+    legend("⠒⠒", pictures.bend, "Bent most {bend_place(shot)}")
+    ui.text(bend_words(stroll, shot))
+  })
+
+  ui.column(() => {
+    legend("⠒⠒", pictures.contour, "Contours, half an inch apart")
+    ui.label("Light is high. Arrows go downhill.", style: muted)
+  })
+}
+
+// The sample is on grass, so that it looks as it does on the chart whatever the terminal's colors.
+fn legend(sample: Str, style: Style, meaning: Str) {
+  background = if style.background is :usual { pictures.grass } else { style.background }
+  ui.styled_text(
+    [Run { text: sample, style: Style { ..style, background } }, Run { text: " {meaning}" }],
+    wraps: false,
+  )
+}
+
+fn finish_words(green: Green, shot: Shot) -> Text {
+  if shot.outcome is :holed { return "It's in the cup!" }
+  rest = rolling.resting_place(shot.path)
+  beyond = length_words(max(whole_inches((rest.y - F64(green.length)).abs()), 1))
+  tick = rolling.tick_at_cup(shot.path, green.length) else return "It stopped {beyond} short."
+  wide = whole_inches(shot.path[tick].position.x)
+  passing = if wide == 0 { "Over the cup" } else { sideways_words(wide) }
+  if not ground.is_on_green(rest) { return "{passing}, and into the rough." }
+  "{passing}, and {beyond} past."
+}
+
+fn bend_place(shot: Shot) -> Text {
+  (first, last) = (shot.path[shot.bend.first].position, shot.path[shot.bend.last].position)
+  "from {first.length().to_fixed(0)} to {last.length().to_fixed(0)} ft out"
+}
+
+fn bend_words(stroll: Stroll, shot: Shot) -> Text {
+  drift = whole_inches(shot.bend.drift)
+  effect = if drift == 0 { "under an inch" } else { sideways_words(drift) }
+  has_felt = (stroll.footprints + [stroll.feet]).any(spot => shot.is_at_bend(spot.point()))
+  "That took the ball {effect}.\n"
+    + if has_felt { "You stood there. Well chosen." } else { "That was the place to stand." }
+}
+
+fn whole_inches(feet: F64) -> Int {
+  (feet * inches_per_foot).round().to_int() else panic("the ball stays near the green")
+}
+
+fn putt_words(putt: Putt) -> Text { "{sideways_words(putt.aim)}, {length_words(putt.strength)}" }
+
+fn sideways_words(inches: Int) -> Text {
+  if inches == 0 {
+    "straight"
+  } else {
+    "{inches.abs()} in {if inches < 0 { "left" } else { "right" }}"
+  }
 }
 
 fn length_words(inches: Int) -> Text {

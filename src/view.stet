@@ -49,7 +49,7 @@ fn picture(app: App) -> chart.Chart {
     :walking => pictures.walking(app.green.length, app.stroll)
     :aiming => pictures.aiming(app.green.length, app.stroll, app.putt)
     :rolling(shot, tick) => pictures.rolling(app.green.length, shot.path[..tick + 1])
-    :reviewing(shot) => pictures.rolling(app.green.length, shot.path)
+    :reviewing(shot) => pictures.reviewing(app.green, app.stroll, shot)
   }
 }
 
@@ -58,7 +58,7 @@ fn panel(app: App) {
     :walking => panels.walking(app.stroll)
     :aiming => panels.aiming(app.putt)
     :rolling(shot, _) => panels.rolling(shot.putt)
-    :reviewing(shot) => panels.reviewing(shot)
+    :reviewing(shot) => panels.reviewing(app.green, app.stroll, shot)
   }
 }
 

@@ -1,4 +1,5 @@
 // A Session runs the view with no terminal.
+import ./green
 
 const up = "\x1b[A"
 const escape = "\x1b"
@@ -73,6 +74,66 @@ test "the best putt is watched all the way into the cup" {
 
   // The ball is seen on each row, and a row is a foot.
   expect screens.size > player.app.green.length and player.press("").contains("Holed")
+}
+
+// Returns what's below the title, with its colors.
+fn Player.sight(edit self) -> List<List<tui.Run>> { @frame().runs()[1..] }
+
+test "before the putt, greens that feel alike look alike" {
+  keys = each("", "wwwa", "wwwwwwdd\r", "ww\raaw")
+  var seen = Map<(Int, Int, Int), List<List<tui.Run>>>(), compared = 0
+  for number in 1..=120 {
+    var player = Player(App(number))
+    _ = player.press(keys)
+    feel =
+      (Int(player.app.green.length), player.app.stroll.felt.right, player.app.stroll.felt.forward)
+    if seen.get(feel) is some(sight) {
+      expect player.sight() == sight
+      compared += 1
+    }
+
+    seen[feel] = player.sight()
+  }
+
+  expect compared >= 3
+}
+
+fn dotted_cells(screen: Str) -> Int { screen.char_list().count(char => char is '⠁'..='⣿') }
+
+test "the review shows the contours, the miss and the stretch that bent the ball" {
+  var player = Player(App(4))
+  expect dotted_cells(player.press("wwww")) == 0
+  screen = player.press("\raaaaaaa \r")
+  expect dotted_cells(screen) > 150
+  expect screen.contains("Missed low") and screen.contains("10 in right, and 2 ft 4 in past.")
+  expect screen.contains("You   14 in left, 14 ft") and screen.contains("Best  30 in left, 13 ft")
+  expect screen.contains("Bent most from 6 to 9 ft out") and screen.contains("the ball 9 in right")
+  expect screen.contains("That was the place to stand.")
+
+  // The ball is on row 19, so these are the rows from 9 to 6 feet out.
+  rows = player.frame().runs()
+  for row in 1..=chart.rows {
+    is_marked = rows[row].any(run => run.style.reverse and run.text != "⠒⠒")
+    expect is_marked == (10 <= row <= 13)
+  }
+}
+
+test "the review says so if she stood on that stretch" {
+  var player = Player(App(4))
+  expect player.press("wwwwwwwwww\raaaaaaa \r").contains("You stood there.")
+}
+
+test "a miss can be wider than any aim" {
+  var player = Player(App(1851891174696837309))
+  screen =
+    player.press(keys_to_line_up(player.app, rolling.Putt { aim: 48, strength: 180 }) + " \r")
+  expect screen.contains("76 in right")
+}
+
+test "any putt's review fits on the screen" (number: green.Number, putt: rolling.Putt) {
+  var player = Player(App(number))
+  screen = player.press(keys_to_line_up(player.app, putt) + " \r")
+  expect player.app.stage is :reviewing(_) and not screen.contains("…")
 }
 
 test "a window that's too small says so, and only q works" {
