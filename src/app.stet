@@ -1,8 +1,9 @@
 // The trainer's state, and what the golfer can do to it. This module knows nothing about the
 // screen.
 import ./green { Green, Number, aim_step, strength_step }
+import ./record { Attempt, Record }
 import ./rolling { Aim, Putt, Strength }
-import ./shot { Shot }
+import ./shot { Outcome, Shot }
 import ./stroll { Direction, Stroll }
 
 // While the ball rolls, `tick` is how far along its path the screen has got.
@@ -14,11 +15,14 @@ pub type App {
   pub readonly stroll: Stroll,
   pub readonly putt: Putt,
   pub readonly stage: Stage = :walking,
+  pub readonly record: Record,
 }
+  // Nothing but a strike adds to the record, and nothing takes from it.
+  claim every method except [strike] { identical(@record, old @record) }
 
-pub fn App.new(number: Number) -> App {
+pub fn App.new(number: Number, take record: Record) -> App {
   green = Green.new(number)
-  App { green, stroll: Stroll.new(green.ground), putt: green.level_putt() }
+  App { green, stroll: Stroll.new(green.ground), putt: green.level_putt(), record }
 }
 
 // While she aims, left and right move the aim, and forward and back change the strength.
@@ -41,8 +45,22 @@ pub fn App.walk_on(edit self) {
   if @stage is :aiming { @stage = :walking }
 }
 
-pub fn App.strike(edit self) {
-  if @stage is :aiming { @stage = :rolling(Shot.new(@green, @putt), 0) }
+// The putt counts from this moment, so she can't quit to dodge a miss. `id` has to be a new one.
+pub fn App.strike(edit self, id: Str) {
+  claim if old @stage is not :aiming { identical(self, old self) }
+  claim if old @stage is :aiming and not (old @record).attempts.has(id) {
+    @stage is :rolling(shot, _)
+      and @record.attempts.size == (old @record).attempts.size + 1
+      and every outcome: Outcome {
+        @record.count(outcome)
+          == (old @record).count(outcome) + if outcome == shot.outcome { 1 } else { 0 }
+      }
+  }
+
+  if @stage is not :aiming { return }
+  shot = Shot.new(@green, @putt)
+  @record.add(id, Attempt.new(@green, shot))
+  @stage = :rolling(shot, 0)
 }
 
 pub fn App.roll_on(edit self, ticks: Size) {
@@ -56,4 +74,17 @@ pub fn App.roll_on(edit self, ticks: Size) {
 
 pub fn App.skip_roll(edit self) {
   if @stage is :rolling(shot, _) { @stage = :reviewing(shot) }
+}
+
+pub fn App.watch_again(edit self) {
+  if @stage is :reviewing(shot) { @stage = :rolling(shot, 0) }
+}
+
+// She gets a fresh stroll, and her last putt is still lined up.
+pub fn App.try_again(edit self) {
+  if @stage is :reviewing(_) { (@stroll, @stage) = (Stroll.new(@green.ground), :walking) }
+}
+
+pub fn App.next_green(edit self) {
+  if @stage is :reviewing(_) { self = App.new(@record.first_unplayed_green(), @record) }
 }

@@ -8,6 +8,7 @@ import terminal
 import extra/term_ui as ui
 import ./app { App }
 import ./green
+import ./record { Record }
 import ./view
 
 // Walk a green, feel its slope and putt. Then see how it really lay.
@@ -37,7 +38,7 @@ fn run_on_screen(edit app: App) -> ui.Ending {
 
 fn main() -> u8 {
   options = cli.read<Options>("greens") catch e { return cli.report(e) }
-  var app = App.new(options.green)
+  var app = App.new(options.green, Record.new())
   ending = run_on_screen(edit app) catch e {
     return io.report(1, "greens: can't use the terminal: {e}")
   }

@@ -4,8 +4,9 @@ import extra/tui { Run, Style }
 import ./green { Green }
 import ./ground { inches_per_foot }
 import ./pictures
+import ./record { Record }
 import ./rolling { Putt }
-import ./shot { Shot }
+import ./shot { Outcome, Shot }
 import ./stroll { Stroll, Tilt, max_steps }
 
 pub const muted = Style { dim: true }
@@ -15,7 +16,6 @@ fn heading(title: Str) { ui.label(title, style: Style { bold: true, color: :gree
 pub fn walking(stroll: Stroll) {
   ui.column(() => {
     heading("Under your feet")
-    ui.label("")
     for line in soles(stroll.felt) { ui.label(line, style: Style { color: :yellow }) }
   })
 
@@ -110,6 +110,17 @@ pub fn reviewing(green: Green, stroll: Stroll, shot: Shot) {
     legend("⠒⠒", pictures.contour, "Contours, half an inch apart")
     ui.label("Light is high. Arrows go downhill.", style: muted)
   })
+}
+
+pub fn record(record: Record) {
+  heading("Your record: {record.attempts.size.with_noun("putt", "putts")}")
+  for pair in [[Outcome.holed, :missed_high], [Outcome.short, :missed_low]] {
+    ui.row(
+      () => for outcome in pair {
+        ui.label("{outcome.title} {record.count(outcome)}", width: :fill)
+      }
+    )
+  }
 }
 
 // The sample is on grass, so that it looks as it does on the chart whatever the terminal's colors.

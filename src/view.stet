@@ -1,4 +1,5 @@
 // How the screen is laid out, and what each key does.
+import uuid
 import extra/term_ui as ui
 import extra/tui { Key, Style }
 import ./app { App, Stage }
@@ -60,6 +61,14 @@ fn panel(app: App) {
     :rolling(shot, _) => panels.rolling(shot.putt)
     :reviewing(shot) => panels.reviewing(app.green, app.stroll, shot)
   }
+
+  // The putt is in the record already, which would give away how it ends.
+  if app.stage is not :rolling(_, _) {
+    ui.column(height: :fill, () => {
+      ui.spacer()
+      panels.record(app.record)
+    })
+  }
 }
 
 fn help(stage: Stage) -> Str {
@@ -67,7 +76,7 @@ fn help(stage: Stage) -> Str {
     :walking => "Arrows walk   Enter take aim"
     :aiming => "←→ aim   ↑↓ strength   Space putt   Esc walk on"
     :rolling(_, _) => "Enter skip"
-    :reviewing(_) => ""
+    :reviewing(_) => "n next green   r try this one again   v watch again"
   }
 }
 
@@ -81,13 +90,17 @@ fn handle_keys(edit app: App) {
     :walking => if ui.is_pressed(:enter) { app.take_aim() }
     :aiming => {
       if ui.is_pressed(:escape) { app.walk_on() }
-      if ui.is_pressed(:char(' ')) { app.strike() }
+      if ui.is_pressed(:char(' ')) { app.strike("{uuid.v4(Random.bytes(16))}") }
     }
     :rolling(_, _) => {
       if ui.every("roll", 1s * ticks_per_frame / ticks_per_second) { app.roll_on(ticks_per_frame) }
       if ui.is_pressed(:enter) { app.skip_roll() }
     }
-    :reviewing(_) => {}
+    :reviewing(_) => {
+      if ui.is_pressed(:char('n')) { app.next_green() }
+      if ui.is_pressed(:char('r')) { app.try_again() }
+      if ui.is_pressed(:char('v')) { app.watch_again() }
+    }
   }
 }
 

@@ -1,5 +1,7 @@
 // A Session runs the view with no terminal.
 import ./green
+import ./record { Record }
+import ./shot
 
 const up = "\x1b[A"
 const escape = "\x1b"
@@ -7,8 +9,8 @@ const left = "\x1b[D"
 
 type Player { app: App, session: ui.Session }
 
-fn Player.new(app: App, size: (Int, Int) = (80, 24)) -> Player {
-  Player { app, session: ui.Session.new(size) }
+fn Player.new(number: green.Number, size: (Int, Int) = (80, 24)) -> Player {
+  Player { app: App(number, Record()), session: ui.Session.new(size) }
 }
 
 fn Player.frame(edit self) -> tui.Frame {
@@ -30,7 +32,7 @@ fn keys_to_line_up(app: App, putt: rolling.Putt) -> Text {
 }
 
 test "arrows and letters walk, and the screen shows the tilt where she stands" {
-  var player = Player(App(1))
+  var player = Player(1)
   expect player.press("").contains("20 steps left")
   screen = player.press("{up}{up}wk{left}ahdsj")
   expect player.app.stroll.feet == stroll.Spot { x: -2, y: 2 }
@@ -38,13 +40,13 @@ test "arrows and letters walk, and the screen shows the tilt where she stands" {
 }
 
 test "she's told when the stroll is over" {
-  var player = Player(App(1))
+  var player = Player(1)
   screen = player.press("ad".repeat(15))
   expect screen.contains("0 steps left") and screen.contains("end of your stroll")
 }
 
 test "the arrows set the aim and the strength, up to their limits" {
-  var player = Player(App(1))
+  var player = Player(1)
   screen = player.press("\r{left}{left}{up}")
   expect screen.contains("4 in left") and screen.contains("15 ft 6 in on level ground")
   _ = player.press("d".repeat(40) + "s".repeat(30))
@@ -52,19 +54,19 @@ test "the arrows set the aim and the strength, up to their limits" {
 }
 
 test "going back to the stroll gives her no more steps" {
-  var player = Player(App(1))
+  var player = Player(1)
   expect player.press("www\rww{escape}").contains("17 steps left")
 }
 
 test "only Space strikes the ball, and only once she has taken aim" {
-  var player = Player(App(1))
+  var player = Player(1)
   _ = player.press(" \r\r\r")
   expect player.app.stage is :aiming
   expect player.press(" ").contains("Rolling")
 }
 
 test "the best putt is watched all the way into the cup" {
-  var player = Player(App(1))
+  var player = Player(1)
   _ = player.press(keys_to_line_up(player.app, player.app.green.best) + " ")
   var screens = Set<Text>()
   while player.app.stage is :rolling(_, _) {
@@ -83,7 +85,7 @@ test "before the putt, greens that feel alike look alike" {
   keys = each("", "wwwa", "wwwwwwdd\r", "ww\raaw")
   var seen = Map<(Int, Int, Int), List<List<tui.Run>>>(), compared = 0
   for number in 1..=120 {
-    var player = Player(App(number))
+    var player = Player(number)
     _ = player.press(keys)
     feel =
       (Int(player.app.green.length), player.app.stroll.felt.right, player.app.stroll.felt.forward)
@@ -101,7 +103,7 @@ test "before the putt, greens that feel alike look alike" {
 fn dotted_cells(screen: Str) -> Int { screen.char_list().count(char => char is '⠁'..='⣿') }
 
 test "the review shows the contours, the miss and the stretch that bent the ball" {
-  var player = Player(App(4))
+  var player = Player(4)
   expect dotted_cells(player.press("wwww")) == 0
   screen = player.press("\raaaaaaa \r")
   expect dotted_cells(screen) > 150
@@ -119,31 +121,68 @@ test "the review shows the contours, the miss and the stretch that bent the ball
 }
 
 test "the review says so if she stood on that stretch" {
-  var player = Player(App(4))
+  var player = Player(4)
   expect player.press("wwwwwwwwww\raaaaaaa \r").contains("You stood there.")
 }
 
 test "a miss can be wider than any aim" {
-  var player = Player(App(1851891174696837309))
+  var player = Player(1851891174696837309)
   screen =
     player.press(keys_to_line_up(player.app, rolling.Putt { aim: 48, strength: 180 }) + " \r")
   expect screen.contains("76 in right")
 }
 
 test "any putt's review fits on the screen" (number: green.Number, putt: rolling.Putt) {
-  var player = Player(App(number))
+  var player = Player(number)
   screen = player.press(keys_to_line_up(player.app, putt) + " \r")
   expect player.app.stage is :reviewing(_) and not screen.contains("…")
 }
 
+test "a putt counts as it's struck, but the record is hidden until the ball stops" {
+  var player = Player(4)
+  expect not player.press("\r ").contains("record") and player.app.record.attempts.size == 1
+  screen = player.press("\r")
+  expect screen.contains("Your record: 1 putt") and screen.contains("Missed low 1")
+}
+
+test "watching again isn't an attempt, but trying again is, and takes the same path" {
+  var player = Player(4)
+  _ = player.press("ww\raaa \r")
+  first = copy player.app.stage
+  expect player.press("v \r").contains("1 putt")
+  screen = player.press("r")
+  expect screen.contains("20 steps left") and dotted_cells(screen) == 0
+  expect player.press("ddd\r \r").contains("Missed low 2") and player.app.stage == first
+}
+
+test "n moves to a green that she hasn't played, but only after a putt" {
+  var player = Player(2)
+  expect player.press("n\rn").contains("Green 2,")
+  expect player.press(" \rn").contains("Green 1,")
+  expect player.press("\r \rn").contains("Green 3,")
+}
+
+test "whatever she presses, the record has one attempt for each strike" (choices: List<u8>) {
+  keys = ["\r", "\r", " ", " ", escape, "w", "a", "s", "d", "n", "r", "v"]
+  var player = Player(1), outcomes = List<shot.Outcome>()
+  for choice in choices.first_items(40) {
+    was_aiming = player.app.stage is :aiming
+    _ = player.press(keys[choice % keys.size])
+    if was_aiming and player.app.stage is :rolling(struck, _) { outcomes.push(struck.outcome) }
+    player.session.advance(40ms)
+  }
+
+  expect player.app.record.attempts.map((_, attempt) => attempt.outcome) == outcomes
+}
+
 test "a window that's too small says so, and only q works" {
-  var player = Player(App(1), (79, 24))
+  var player = Player(1, (79, 24))
   expect player.press("w").contains("at least 80 by 24") and player.app.stroll.steps_left() == 20
   _ = player.press("q")
   expect player.session.has_quit()
 }
 
 test "a screen of any size can be drawn" (columns: u8, rows: u8) {
-  var player = Player(App(1), (Int(columns), Int(rows)))
+  var player = Player(1, (Int(columns), Int(rows)))
   _ = player.press("w")
 }

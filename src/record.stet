@@ -1,0 +1,65 @@
+// The golfer's record: every putt that she has struck.
+import ./green { Green, Number }
+import ./rolling { Aim }
+import ./shot { Outcome, Shot }
+
+// `allowed` is how many inches she aimed toward the high side, and `needed` is the same for the
+// green's best putt.
+pub data Attempt { green: Number, outcome: Outcome, allowed: Aim, needed: Aim }
+
+pub fn Attempt.new(green: Green, shot: Shot) -> Attempt {
+  Attempt {
+    green: green.number,
+    outcome: shot.outcome,
+    allowed: green.allowance(shot.putt),
+    needed: green.allowance(green.best),
+  }
+}
+
+// The attempts are in order, each under an id of its own. So one that's added again, as it is when
+// a save is retried, is still counted once.
+pub type Record { pub readonly attempts: Map<Text, Attempt> = Map() }
+
+pub fn Record.new() -> Record {
+  claim result.attempts.is_empty()
+
+  Record {}
+}
+
+pub fn Record.count(self, outcome: Outcome) -> Size {
+  @attempts.count((_, attempt) => attempt.outcome == outcome)
+}
+
+pub proof fn each_attempt_has_one_outcome(record: Record) {
+  claim record.count(:holed)
+      + record.count(:missed_high)
+      + record.count(:missed_low)
+      + record.count(:short)
+    == record.attempts.size
+}
+
+pub fn Record.add(edit self, id: Str, attempt: Attempt) {
+  claim if (old @attempts).has(id) {
+    identical(self, old self)
+  } else {
+    @attempts.get(id) == attempt and @attempts.size == (old @attempts).size + 1
+  }
+
+  claim every outcome: Outcome {
+    @count(outcome) - (old self).count(outcome)
+      == if outcome == attempt.outcome and not (old @attempts).has(id) { 1 } else { 0 }
+  }
+
+  claim every other: Text {
+    other == id or @attempts.get(other) == (old @attempts).get(other)
+  }
+
+  if not @attempts.has(id) { @attempts[id] = attempt }
+}
+
+pub fn Record.first_unplayed_green(self) -> Number {
+  played = Set.of(@attempts.map((_, attempt) => attempt.green))
+  var number: Number = 1
+  while played.has(number) { number += 1 }
+  number
+}

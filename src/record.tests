@@ -1,0 +1,27 @@
+fn attempt(green: Number, outcome: Outcome) -> Attempt {
+  Attempt { green, outcome, allowed: 10, needed: 20 }
+}
+
+test "an attempt that's added twice is counted once" {
+  var record = Record()
+  record.add("a", attempt(1, :short))
+  record.add("b", attempt(1, :short))
+  record.add("a", attempt(1, :short))
+  expect Outcome.all.map(outcome => record.count(outcome)) == [0, 0, 0, 2]
+}
+
+test "the next green is the first that she hasn't played" {
+  var record = Record()
+  expect record.first_unplayed_green() == 1
+  for green in [2, 1, 4, Int.max_value()] { record.add("{green}", attempt(green, :holed)) }
+  expect record.first_unplayed_green() == 3
+}
+
+test "curve is measured toward the high side, whichever side that is" {
+  (from_right, from_left) = (Green(2), Green(4))
+  putt = rolling.Putt { aim: 6, strength: 24 }
+  expect Attempt(from_right, Shot(from_right, putt))
+    == Attempt { green: 2, outcome: :short, allowed: 6, needed: 18 }
+  expect Attempt(from_left, Shot(from_left, putt))
+    == Attempt { green: 4, outcome: :short, allowed: -6, needed: 30 }
+}
