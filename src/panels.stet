@@ -3,11 +3,15 @@ import extra/term_ui as ui
 import extra/tui { Run, Style }
 import ./green { Green }
 import ./ground { inches_per_foot }
+import ./habit { Reading }
 import ./pictures
-import ./record { Record }
+import ./record { Attempt, Record }
 import ./rolling { Putt }
 import ./shot { Outcome, Shot }
 import ./stroll { Stroll, Tilt, max_steps }
+
+// A strength within this many inches of the best one is good pace.
+const pace_tolerance = 6
 
 pub const muted = Style { dim: true }
 
@@ -33,7 +37,7 @@ pub fn walking(stroll: Stroll) {
     if stroll.steps_left() == 0 {
       "That's the end of your stroll. Press Enter to aim."
     } else {
-      "The arrow points downhill, where your weight goes. Walk where you think the ball will roll."
+      "The arrow points downhill. Walk where you think the ball will roll."
     },
     style: muted,
   )
@@ -99,6 +103,7 @@ pub fn reviewing(green: Green, stroll: Stroll, shot: Shot) {
   ui.column(() => {
     legend("⠒⠒", pictures.ball, "You   {putt_words(shot.putt)}")
     legend("⠒⠒", pictures.best_line, "Best  {putt_words(green.best)}")
+    ui.label(advice(green, shot))
   })
 
   ui.column(() => {
@@ -121,6 +126,45 @@ pub fn record(record: Record) {
       }
     )
   }
+
+  reads = habit.latest_reads(record)
+  ui.styled_text(reads.map(attempt => reading_mark(habit.reading(attempt))))
+  ui.text(habit_words(reads))
+}
+
+table reading_mark(reading: Reading) -> Run {
+  :too_little  => Run { text: "▼", style: Style { color: :red } }
+  :about_right => Run { text: "●", style: Style { color: :green } }
+  :too_much    => Run { text: "▲", style: Style { color: :yellow } }
+}
+
+fn habit_words(reads: [Attempt]) -> Text {
+  (little, much) = (habit.count_of(reads, :too_little), habit.count_of(reads, :too_much))
+  match habit.habit_in(reads) {
+    :too_early => "Any habit will show once you've played {habit.min_reads} greens."
+    :under_reads => "Habit: too little curve (▼) on {little} of your last {reads.size} greens."
+    :over_reads => "Habit: too much curve (▲) on {much} of your last {reads.size} greens."
+    :balanced =>
+      "No habit: too little curve (▼) on {little} of {reads.size}, too much (▲) on {much}."
+  }
+}
+
+// The curve and the pace are each compared with the best putt's. A firm putt takes less curve, so
+// it can miss high though she allowed too little.
+fn advice(green: Green, shot: Shot) -> Text {
+  if shot.outcome is :holed { return "Well read." }
+  reading = habit.reading(Attempt.new(green, shot))
+  extra = shot.putt.strength - green.best.strength
+  is_good_pace = extra.abs() <= pace_tolerance
+  if reading is :about_right and is_good_pace { return "Very nearly." }
+  curve = match reading {
+    :too_little => "Too little curve"
+    :about_right => "Good line"
+    :too_much => "Too much curve"
+  }
+
+  pace = if is_good_pace { "good pace" } else if extra > 0 { "too firm" } else { "too soft" }
+  "{curve}, {pace}."
 }
 
 // The sample is on grass, so that it looks as it does on the chart whatever the terminal's colors.

@@ -110,6 +110,7 @@ test "the review shows the contours, the miss and the stretch that bent the ball
   expect screen.contains("Missed low") and screen.contains("10 in right, and 2 ft 4 in past.")
   expect screen.contains("You   14 in left, 14 ft") and screen.contains("Best  30 in left, 13 ft")
   expect screen.contains("Bent most from 6 to 9 ft out") and screen.contains("the ball 9 in right")
+  expect screen.contains("Too little curve, too firm.")
   expect screen.contains("That was the place to stand.")
 
   // The ball is on row 19, so these are the rows from 9 to 6 feet out.
@@ -160,6 +161,24 @@ test "n moves to a green that she hasn't played, but only after a putt" {
   expect player.press("n\rn").contains("Green 2,")
   expect player.press(" \rn").contains("Green 1,")
   expect player.press("\r \rn").contains("Green 3,")
+}
+
+test "a golfer is told her habit" {
+  (percent, verdict, advice) = each(
+    (25, "Habit: too little curve (▼) on 6", "Too little curve, good pace."),
+    (100, "No habit", "Well read."),
+    (175, "Habit: too much curve (▲) on 6", "Too much curve, good pace."),
+  )
+  var player = Player(1), screen = ""
+  for _ in 0..6 {
+    _ = player.press("n")
+    best = player.app.green.best
+    putt = rolling.Putt { ..best, aim: best.aim * percent / 100 }
+    screen = player.press(keys_to_line_up(player.app, putt) + " \r")
+  }
+
+  expect screen.contains(verdict) and screen.contains(advice) and not screen.contains("…")
+  expect player.press("n").contains(verdict) and not player.press("").contains("…")
 }
 
 test "whatever she presses, the record has one attempt for each strike" (choices: List<u8>) {

@@ -1,0 +1,63 @@
+// Whether the golfer tends to allow too little curve.
+import ./green { Number }
+import ./record { Attempt, Record }
+
+// A habit is judged on her latest reads, so that she can see herself lose it.
+const max_reads = 20
+pub const min_reads = 5
+
+// An aim within this many inches of the best one is as good, since that's half a cup.
+const aim_tolerance = 2
+
+pub type Reading = too_little | about_right | too_much
+
+// A putt that drops was read well enough, even if it took another line than the best.
+pub fn reading(attempt: Attempt) -> Reading {
+  claim (result is :too_little)
+    == (attempt.outcome is not :holed and attempt.needed - attempt.allowed > 2)
+  claim (result is :too_much)
+    == (attempt.outcome is not :holed and attempt.allowed - attempt.needed > 2)
+
+  error = attempt.allowed - attempt.needed
+  if attempt.outcome is :holed or error.abs() <= aim_tolerance { return :about_right }
+  if error < 0 { :too_little } else { :too_much }
+}
+
+// Only her first putt on a green is a read, since after that she has seen its contours.
+pub fn latest_reads(record: Record) -> List<Attempt> {
+  var played = Set<Number>(), reads = List<Attempt>()
+  for _, attempt in record.attempts {
+    if not played.has(attempt.green) { reads.push(attempt) }
+    played.add(attempt.green)
+  }
+
+  reads.last_items(max_reads)
+}
+
+pub type Habit = too_early | under_reads | over_reads | balanced
+
+// A golfer who errs as often one way as the other will sometimes have a majority by chance. So a
+// habit also has to be twice as common as its opposite.
+pub fn habit_in(reads: [Attempt]) -> Habit {
+  claim (result is :too_early) == (reads.size < 5)
+
+  // She's never accused of a habit that most of her reads don't show.
+  claim if result is :under_reads {
+    2 * reads.count(putt => putt.outcome is not :holed and putt.allowed < putt.needed) > reads.size
+  }
+
+  // And it isn't kept from her if two reads in three show it.
+  claim if reads.size >= 5 and 3 * count_of(reads, :too_little) >= 2 * reads.size {
+    result is :under_reads
+  }
+
+  if reads.size < min_reads { return :too_early }
+  (little, much) = (count_of(reads, :too_little), count_of(reads, :too_much))
+  if 2 * little > reads.size and little >= 2 * much { return :under_reads }
+  if 2 * much > reads.size and much >= 2 * little { return :over_reads }
+  :balanced
+}
+
+pub fn count_of(reads: [Attempt], wanted: Reading) -> Size {
+  reads.count(attempt => reading(attempt) == wanted)
+}

@@ -1,0 +1,41 @@
+// Each letter is a putt that needed 20 inches, and got too Little, too Much or was Holed.
+fn putt_of(green: Number, letter: u8) -> Attempt {
+  match letter {
+    'L' => Attempt { green, outcome: :missed_low, allowed: 10, needed: 20 }
+    'M' => Attempt { green, outcome: :missed_high, allowed: 30, needed: 20 }
+    else => Attempt { green, outcome: :holed, allowed: 14, needed: 20 }
+  }
+}
+
+fn record_of(letters: Str) -> Record {
+  var record = Record()
+  for index, letter in letters.bytes { record.add("{index}", putt_of(index + 1, letter)) }
+  record
+}
+
+fn habit_after(letters: Str) -> Habit { habit_in(latest_reads(record_of(letters))) }
+
+test "a habit takes five reads, a majority, and twice as many as the opposite" {
+  expect habit_after(each("", "LLLL")) == :too_early
+  expect habit_after(each("LLLLL", "LLLHH", "LLLLMM")) == :under_reads
+  expect habit_after(each("MMMMM", "MMMHL")) == :over_reads
+  expect habit_after(each("HHHHH", "LLLHHH", "LLLMM", "MMMLL", "MMMHHH")) == :balanced
+}
+
+test "she can lose a habit" {
+  expect habit_after("L".repeat(50) + "H".repeat(9)) == :under_reads
+  expect habit_after("L".repeat(50) + "H".repeat(10)) == :balanced
+}
+
+test "trying a green again, once she has seen it, doesn't hide a habit" {
+  var record = record_of("LLLLL")
+  for again in 0..30 { record.add("again {again}", putt_of(1 + again % 5, 'H')) }
+  expect habit_in(latest_reads(record)) == :under_reads
+}
+
+test "a short putt is still judged by its aim" {
+  short = Attempt { green: 1, outcome: :short, allowed: 0, needed: 20 }
+  expect reading(Attempt { ..short, allowed: each(-20, 16) }) == :too_little
+  expect reading(Attempt { ..short, allowed: each(18, 22) }) == :about_right
+  expect reading(Attempt { ..short, allowed: 24 }) == :too_much
+}
