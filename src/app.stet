@@ -17,8 +17,8 @@ pub type App {
   pub readonly stage: Stage = :walking,
   pub readonly record: Record,
 }
-  // Nothing but a strike adds to the record, and nothing takes from it.
-  claim every method except [strike] { identical(@record, old @record) }
+  // Walking, aiming, watching again and moving on all leave the record as it is.
+  claim every method except [strike, catch_up] { identical(@record, old @record) }
 
 pub fn App.new(number: Number, take record: Record) -> App {
   green = Green.new(number)
@@ -87,4 +87,13 @@ pub fn App.try_again(edit self) {
 
 pub fn App.next_green(edit self) {
   if @stage is :reviewing(_) { self = App.new(@record.first_unplayed_green(), @record) }
+}
+
+// Takes in the putts that she has played in other windows.
+pub fn App.catch_up(edit self, saved: Record) {
+  claim every id: Text {
+    @record.attempts.get(id) == ((old @record).attempts.get(id) else saved.attempts.get(id))
+  }
+
+  @record.add_all(saved)
 }

@@ -1,4 +1,5 @@
 // The golfer's record: every putt that she has struck.
+import json { Json }
 import ./green { Green, Number }
 import ./rolling { Aim }
 import ./shot { Outcome, Shot }
@@ -19,6 +20,8 @@ pub fn Attempt.new(green: Green, shot: Shot) -> Attempt {
 // The attempts are in order, each under an id of its own. So one that's added again, as it is when
 // a save is retried, is still counted once.
 pub type Record { pub readonly attempts: Map<Text, Attempt> = Map() }
+
+pub Record is Json { is_saved = true }
 
 pub fn Record.new() -> Record {
   claim result.attempts.is_empty()
@@ -55,6 +58,15 @@ pub fn Record.add(edit self, id: Str, attempt: Attempt) {
   }
 
   if not @attempts.has(id) { @attempts[id] = attempt }
+}
+
+pub fn Record.add_all(edit self, other: Record) {
+  // No attempt is lost, changed or made up.
+  claim every id: Text {
+    @attempts.get(id) == ((old @attempts).get(id) else other.attempts.get(id))
+  }
+
+  for id, attempt in other.attempts { @add(id, attempt) }
 }
 
 pub fn Record.first_unplayed_green(self) -> Number {

@@ -15,12 +15,15 @@ const ticks_per_frame = 4
 
 // This runs again after every key or timer, so change the state only inside a handler, such as
 // `if ui.is_pressed(…)` or `if ui.every(…)`.
-pub fn show(edit app: App) {
+pub fn show(edit app: App, warning: Text?) {
   ui.with_size((columns, rows) => {
     if columns < min_columns or rows < min_rows {
       ui.text("Make the window at least {min_columns} by {min_rows}, or press q to quit.")
     } else {
-      ui.column(padding: ((columns - min_columns) / 2, (rows - min_rows) / 2), () => draw(app))
+      ui.column(
+        padding: ((columns - min_columns) / 2, (rows - min_rows) / 2),
+        () => draw(app, warning),
+      )
       handle_keys(edit app)
     }
   })
@@ -28,7 +31,7 @@ pub fn show(edit app: App) {
   if ui.is_pressed(:char('q')) { ui.quit() }
 }
 
-fn draw(app: App) {
+fn draw(app: App, warning: Text?) {
   ui.row(() => {
     ui.label("Reading Greens by Foot", style: Style { bold: true })
     ui.spacer()
@@ -40,7 +43,7 @@ fn draw(app: App) {
     ui.column(width: :fill, gap: 1, () => panel(app))
   })
 
-  ui.label("")
+  ui.label(warning else "", style: Style { color: :red, bold: true })
   ui.label("{help(app.stage)}   q quit", style: panels.muted)
 }
 

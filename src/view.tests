@@ -14,7 +14,7 @@ fn Player.new(number: green.Number, size: (Int, Int) = (80, 24)) -> Player {
 }
 
 fn Player.frame(edit self) -> tui.Frame {
-  @session.render((edit provider) => with ui.View = edit provider { show(edit @app) })
+  @session.render((edit provider) => with ui.View = edit provider { show(edit @app, none) })
 }
 
 // Returns the text on the screen after these keys are typed.

@@ -1,6 +1,6 @@
 // Types into the built program, PROGRAM, on a terminal of its own, and checks what it draws.
 //
-// Keep this to starting, a key or two and quitting. Test whole screens with a ui.Session.
+// Keep this to starting, one putt and quitting. Test whole screens with a ui.Session.
 import exec
 import net
 import settings
@@ -22,16 +22,20 @@ fn main() {
     output: :terminal,
     rows: 24,
     columns: 80,
+    settings: [exec.EnvVar { name: "XDG_STATE_HOME", value: "state" }],  // not her real record
     input_permit: exec.any_input(),
   }
 
-  // To pass arguments, write "{program} ARG" in place of `program`.
   :started(child) = exec.start(program, options) else panic("it didn't start")
   terminal = Exec.stream(child, :input) else panic("it has no terminal")
   var screen = tui.Pane.new(80, 24, 0)
   wait_for(terminal, edit screen, "20 steps left")
   terminal.add("w".bytes)
   wait_for(terminal, edit screen, "19 steps left")
+  terminal.add("\r ".bytes)
+  wait_for(terminal, edit screen, "Rolling")
+  wait_for(terminal, edit screen, "Bent most")
+  wait_for(terminal, edit screen, "Your record: 1 putt")
   terminal.add("q".bytes)
 
   // Read to the end, since it can't end while the terminal's buffer is full.

@@ -1,0 +1,30 @@
+// Keeps the record in a JSON file, which several windows may share.
+import io
+import json
+import settings
+import ./record { Record }
+
+// The screen stands still during a save, so it doesn't wait long for another window's.
+const max_wait = 2s
+
+pub fn usual_path() -> Path {
+  folder = settings.path("XDG_STATE_HOME/greens")
+    else settings.path("LOCALAPPDATA/greens")
+    else settings.path("HOME/.local/state/greens")
+    else fail settings.invalid("HOME", "it isn't set, so name a file with --record")
+  io.make_private_folders(folder)
+  "{folder}/record.json"
+}
+
+// Adds the attempts that the file lacks, and returns all that it then holds. A file that isn't a
+// record is left as it is.
+pub fn merge(path: Path, record: Record) -> Record {
+  var merged = Record.new()
+  io.update(path, wait: max_wait, f: contents => {
+    merged = if contents is some(saved) { json.decode_saved<Record>(saved) } else { Record.new() }
+    merged.add_all(record)
+    (json.encode(merged) + "\n").into_bytes()
+  })
+
+  merged
+}
