@@ -23,19 +23,31 @@ Options is cli.Cli { green as "--green N", record as "--record FILE" }
 // How long the program has to finish after a signal such as SIGTERM.
 const time_to_stop = 5s
 
+// The screen stands still during a save, so it doesn't wait long for another window's.
+const max_wait_on_screen = 2s
+
 // `size_at_save` is how many attempts the record had at the last try to save it, and `warning` is
 // set if that failed.
 type State { app: App, size_at_save: Size, warning: Text? = none }
 
-fn save(path: Path, edit state: State) {
-  state.app.catch_up(record_file.merge(path, state.app.record))
+fn save(path: Path, edit state: State, wait: Duration) {
+  state.app.catch_up(record_file.merge(path, state.app.record, wait))
   state.warning = none
 }
 
+fn State.has_new_putt(self) -> Bool { @app.record.attempts.size != @size_at_save }
+
 // Saves each putt as it's struck. If that fails she can play on, since the next save includes it.
+// The timer makes saving an event of its own, so that a panic in it can't undo the strike.
 fn save_new_putt(path: Path, edit state: State) {
-  if state.app.record.attempts.size == state.size_at_save { return }
-  save(path, edit state) catch e { state.warning = "Your record isn't saved: {e}" }
+  if not (state.has_new_putt() and ui.after("save {state.app.record.attempts.size}", 1ms)) {
+    return
+  }
+
+  save(path, edit state, max_wait_on_screen) catch e {
+    state.warning = "Your record isn't saved: {e}"
+  }
+
   state.size_at_save = state.app.record.attempts.size
 }
 
@@ -58,14 +70,14 @@ fn play(path: Path, edit state: State) -> u8 {
   }
 }
 
-fn main() -> u8 {
+pub fn main() -> u8 {
   options = cli.read<Options>("greens") catch e { return cli.report(e) }
   path = (options.record?.path() else record_file.usual_path()) catch e {
     return io.report(1, "greens: there's nowhere to keep your record: {e}")
   }
 
   // This creates a missing file, so she hears of a bad path before she has played.
-  record = record_file.merge(path, Record.new()) catch e {
+  record = record_file.merge(path, Record.new(), forever) catch e {
     return io.report(1, "greens: can't use the record in {path.display()}: {e}")
   }
 
@@ -75,8 +87,8 @@ fn main() -> u8 {
   }
 
   status = play(path, edit state) catch e { io.report(1, "greens: can't use the terminal: {e}") }
-  if state.warning is not none {
-    save(path, edit state) catch e {
+  if state.has_new_putt() or state.warning is not none {
+    save(path, edit state, forever) catch e {
       return io.report(1, "greens: your last putts weren't saved: {e}")
     }
   }

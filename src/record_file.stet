@@ -4,9 +4,6 @@ import json
 import settings
 import ./record { Record }
 
-// The screen stands still during a save, so it doesn't wait long for another window's.
-const max_wait = 2s
-
 pub fn usual_path() -> Path {
   folder = settings.path("XDG_STATE_HOME/greens")
     else settings.path("LOCALAPPDATA/greens")
@@ -17,10 +14,10 @@ pub fn usual_path() -> Path {
 }
 
 // Adds the attempts that the file lacks, and returns all that it then holds. A file that isn't a
-// record is left as it is.
-pub fn merge(path: Path, record: Record) -> Record {
+// record is left as it is. `wait` is how long to wait for another window's save.
+pub fn merge(path: Path, record: Record, wait: Duration) -> Record {
   var merged = Record.new()
-  io.update(path, wait: max_wait, f: contents => {
+  io.update(path, wait: wait, f: contents => {
     merged = if contents is some(saved) { json.decode_saved<Record>(saved) } else { Record.new() }
     merged.add_all(record)
     (json.encode(merged) + "\n").into_bytes()

@@ -1,0 +1,93 @@
+// These tests run copies of the real main on a simulated machine, whose disk can fail.
+import json
+import extra/tui
+import server/scenarios { HostProcess, main_host, read_file, start_command, wait }
+import ./main
+import ./record { Record }
+
+fn open_window(green: Int) -> HostProcess {
+  window = start_command("--record putts.json --green {green}", has_terminal: true)
+  wait(1s)
+  window
+}
+
+fn screen_of(window: HostProcess) -> Text {
+  var pane = tui.Pane.new(80, 24, 0)
+  _ = pane.push(window.terminal_output().bytes)
+  pane.frame(0).text()
+}
+
+// Counts the attempts on each of greens 1 to 3.
+fn putts_by_green() -> List<Int> {
+  record = json.decode<Record>(read_file("putts.json") else panic("there's no record"))
+  List.filled_by(3, index => record.attempts.count((_, attempt) => attempt.green == index + 1))
+}
+
+// Strikes a putt, skips its roll and goes back to the same green.
+const one_putt = "\r \rr"
+
+test "three windows at once count each putt once" with scenarios {
+  scenarios.run(main.main, autostart: false, () => {
+    windows = List.filled_by(3, index => open_window(index + 1))
+    simulate(only: [], () => {
+      for round in 0..3 {
+        for window in windows[round..] { window.type_text(one_putt) }
+        wait(1s)
+      }
+
+      for window in windows { window.type_text("q") }
+      for window in windows { expect window.wait_for_exit(10m) == 0 }
+    })
+
+    expect putts_by_green() == [1, 2, 3]
+  })
+}
+
+test "two windows that save at the same moment keep both putts" with scenarios {
+  scenarios.run(main.main, autostart: false, () => {
+    windows = [open_window(1), open_window(2)]
+    simulate(only: [], () => {
+      for window in windows { window.type_text("\r q") }
+      for window in windows { expect window.wait_for_exit(10m) == 0 }
+    })
+
+    expect putts_by_green() == [1, 1, 0]
+  })
+}
+
+test "a putt that couldn't be saved is saved later, once" with scenarios {
+  scenarios.run(main.main, autostart: false, () => {
+    window = open_window(1)
+    main_host().set_disk_fault(each(:full, :error, :error_after(1)))
+    window.type_text(one_putt)
+    wait(1s)
+    expect screen_of(window).contains("isn't saved")
+
+    main_host().set_disk_fault(:ok)
+    more = each(0, 1)
+    window.type_text(one_putt.repeat(more) + "q")
+    expect window.wait_for_exit(10s) == 0 and putts_by_green() == [1 + more, 0, 0]
+  })
+}
+
+test "no crash or disk fault loses an earlier putt, or counts one twice" with scenarios {
+  scenarios.run(main.main, autostart: false, () => {
+    earlier = open_window(1)
+    earlier.type_text(one_putt + "q")
+    expect earlier.wait_for_exit(10s) == 0
+
+    window = open_window(2)
+    exit_code = simulate(() => {
+      for keys in [one_putt, one_putt, "q"] {
+        window.type_text(keys)
+        wait(1s)
+      }
+
+      window.wait_for_exit(10m)
+    })
+
+    putts = putts_by_green()
+    expect putts[0] == 1 and putts[1] <= 2
+    if exit_code == 0 { expect putts[1] == 2 }
+  })
+}
