@@ -32,6 +32,7 @@ pub type Green {
 // Draws layouts until one is fair. The same number always gives the same green.
 pub fn Green.new(number: Number) -> Green uses nothing {
   claim result.number == number
+  claim roll(result.ground, result.length, result.best).is_holed
 
   var rng = random.new(number)
   loop {

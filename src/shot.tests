@@ -67,3 +67,10 @@ test "she's at the bend if she's within a foot of it" {
   middle = shot.path[(shot.bend.first + shot.bend.last) / 2].position
   expect shot.is_at_bend(middle + vec2(0.9, 0.0)) and not shot.is_at_bend(middle + vec2(1.2, 0.0))
 }
+
+// A record names its greens by number, so a later version shouldn't change them unawares.
+test "a known putt ends exactly where it always has" {
+  shot = Shot(Green(4), Putt { aim: -14, strength: 168 })
+  expect (shot.path.size, rolling.resting_place(shot.path))
+    == (467, vec2(1.813039670172225, 15.347121807053645))
+}
