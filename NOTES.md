@@ -14,3 +14,17 @@
 5. **A limited stroll.** I never get more steps than the stroll allows, and never lose one without moving.
 6. **A fair green.** Every green is gentle, and can be holed with an aim and a strength that I can choose.
 7. **An honest review.** A miss is called high only on the uphill side of the cup, and I'm told that I habitually allow too little curve only if I mostly do.
+
+## Other rules
+- She feels the tilt across and along the line, each to the nearest whole percent. A step is one foot, and one that would leave the green is refused and costs nothing.
+- The cup is 9 to 15 ft straight ahead. A green's number fixes its ground.
+- The aim moves by 2 in, up to 6 ft to either side of the cup. The strength is how far the ball would roll on level ground, and moves by 6 in, from 2 to 30 ft.
+- A green's best putt drops at a pace that would take it about a foot past. It needs 10 to 48 in of curve, toward the side of the cup that's uphill.
+- A ball that's too fast runs over the cup without being turned, and the rough stops one that leaves the green.
+- A miss is high or low by the side on which it first draws level with the cup. Dead center counts as high.
+- A miss allowed too little or too much curve if it was aimed over 2 in from the best putt, whatever its pace. So a firm putt can miss high and still have allowed too little.
+- A habit is judged on her first putt on each of her last 20 greens, once she has played 5. It has to show on more than half of them, and twice as often as its opposite.
+- Trying a green again gives a fresh stroll, and counts in the record but not toward a habit. She can't move on from a green without putting.
+- The review says that she stood on the marked stretch if she was ever within a foot of it.
+- If a save fails, she's warned and can play on. It's tried again at the next putt and at the end, and the program exits with 1 if that last try fails.
+- If the record's file is damaged or can't be created, the program says so, changes nothing and doesn't start.
