@@ -4,7 +4,7 @@ import ./green { Green, Number, aim_step, strength_step }
 import ./record { Attempt, Record }
 import ./rolling { Aim, Putt, Strength }
 import ./shot { Outcome, Shot }
-import ./stroll { Direction, Stroll }
+import ./stroll { Direction, Stroll, tilt_at }
 
 // While the ball rolls, `tick` is how far along its path the screen has got.
 pub type Stage = walking | aiming | rolling(Shot, tick: Size) | reviewing(Shot)
@@ -17,10 +17,24 @@ pub type App {
   pub readonly stage: Stage = :walking,
   pub readonly record: Record,
 }
+  // She's on the green that its number stands for, and only moving on changes that.
+  claim identical(@green, Green.new(@green.number))
+  claim every method except [next_green] { identical(@green, old @green) }
+
+  // What she feels is this green's tilt where she stands.
+  claim @stroll.felt == tilt_at(@green.ground, @stroll.feet)
+
+  // The ball that she watches and reviews is the putt that she lined up, rolled on this green.
+  claim if @stage is :rolling(shot, _) | :reviewing(shot) {
+    identical(shot, Shot.new(@green, @putt))
+  }
+
   // Walking, aiming, watching again and moving on all leave the record as it is.
   claim every method except [strike, catch_up] { identical(@record, old @record) }
 
 pub fn App.new(number: Number, take record: Record) -> App {
+  claim result.green.number == number and identical(result.record, record)
+
   green = Green.new(number)
   App { green, stroll: Stroll.new(green.ground), putt: green.level_putt(), record }
 }
@@ -55,6 +69,25 @@ pub fn App.strike(edit self, id: Str) {
         @record.count(outcome)
           == (old @record).count(outcome) + if outcome == shot.outcome { 1 } else { 0 }
       }
+  }
+
+  // What rolls is the putt that she lined up, and the record has it under this green and her aim.
+  claim if old @stage is :aiming {
+    @putt == old @putt and @stage is :rolling(shot, 0) and identical(shot, Shot.new(@green, @putt))
+  }
+
+  claim if old @stage is :aiming and not (old @record).attempts.has(id) {
+    @stage is :rolling(shot, _)
+      and @record.attempts.get(id) is some(attempt)
+      and attempt.green == @green.number
+      and attempt.outcome == shot.outcome
+      and attempt.allowed == @green.allowance(@putt)
+      and attempt.needed == @green.allowance(@green.best)
+  }
+
+  // Her earlier putts stay as they were.
+  claim every other: Text {
+    other == id or @record.attempts.get(other) == (old @record).attempts.get(other)
   }
 
   if @stage is not :aiming { return }

@@ -50,7 +50,11 @@ pub fn Green.high_side(self) -> Side {
 }
 
 // Returns the inches by which a putt is aimed toward the high side.
-pub fn Green.allowance(self, putt: Putt) -> Aim { putt.aim * @high_side().sign }
+pub fn Green.allowance(self, putt: Putt) -> Aim {
+  claim result == if @high_side() is :right { putt.aim } else { -putt.aim }
+
+  putt.aim * @high_side().sign
+}
 
 // The best putt if the green were level, which gives nothing away.
 pub fn Green.level_putt(self) -> Putt { level_putt(@length) }

@@ -22,6 +22,7 @@ pub data Shot { putt: Putt, path: Path, outcome: Outcome, bend: Stretch }
 pub data Stretch { first: Size, last: Size, drift: F64 } where first <= last
 
 pub fn Shot.new(green: Green, putt: Putt) -> Shot uses nothing {
+  claim result.putt == putt
   claim identical(result.path, rolling.roll(green.ground, green.length, putt).path)
   claim (result.outcome is :holed) == rolling.roll(green.ground, green.length, putt).is_holed
 
