@@ -1,35 +1,10 @@
-// A Session runs the view with no terminal.
 import ./green
-import ./record { Record }
+import ./player { Player, keys_to_line_up }
 import ./shot
 
 const up = "\x1b[A"
 const escape = "\x1b"
 const left = "\x1b[D"
-
-type Player { app: App, session: ui.Session }
-
-fn Player.new(number: green.Number, size: (Int, Int) = (80, 24)) -> Player {
-  Player { app: App(number, Record()), session: ui.Session.new(size) }
-}
-
-fn Player.frame(edit self) -> tui.Frame {
-  @session.render((edit provider) => with ui.View = edit provider { show(edit @app, none) })
-}
-
-// Returns the text on the screen after these keys are typed.
-fn Player.press(edit self, keys: Str) -> Text {
-  @session.send_keys(keys, uses_alt: false)
-  @frame().text()
-}
-
-// Returns the keys that go from the stroll to having this putt lined up.
-fn keys_to_line_up(app: App, putt: rolling.Putt) -> Text {
-  (right, harder) = ((putt.aim - app.putt.aim) / 2, (putt.strength - app.putt.strength) / 6)
-  "\r"
-    + (if right < 0 { "a" } else { "d" }).repeat(right.abs())
-    + (if harder < 0 { "s" } else { "w" }).repeat(harder.abs())
-}
 
 test "arrows and letters walk, and the screen shows the tilt where she stands" {
   var player = Player(1)

@@ -1,0 +1,69 @@
+// Plays the trainer by its keys and reads its screen. A Session runs the view with no terminal.
+import extra/term_ui as ui
+import extra/tui
+import ./app { App }
+import ./green
+import ./ground { Vector }
+import ./record { Record }
+import ./rolling
+import ./view
+
+pub type Player { pub app: App, pub session: ui.Session }
+
+pub fn Player.new(number: green.Number, size: (Int, Int) = (80, 24)) -> Player {
+  Player { app: App(number, Record()), session: ui.Session.new(size) }
+}
+
+pub fn Player.frame(edit self) -> tui.Frame {
+  @session.render((edit provider) => with ui.View = edit provider { view.show(edit @app, none) })
+}
+
+// Returns the text on the screen after these keys are typed.
+pub fn Player.press(edit self, keys: Str) -> Text {
+  @session.send_keys(keys, uses_alt: false)
+  @frame().text()
+}
+
+// Returns the keys that go from the stroll to having this putt lined up.
+pub fn keys_to_line_up(app: App, putt: rolling.Putt) -> Text {
+  (right, harder) = ((putt.aim - app.putt.aim) / 2, (putt.strength - app.putt.strength) / 6)
+  "\r"
+    + (if right < 0 { "a" } else { "d" }).repeat(right.abs())
+    + (if harder < 0 { "s" } else { "w" }).repeat(harder.abs())
+}
+
+pub data Cell { glyph: Char, style: tui.Style }
+
+// A screen of 80 by 24. It's read without the help of chart.stet, so that a slip there shows.
+pub type Screen { rows: List<List<Cell>> }
+
+const ball_column = 21
+const ball_row = 19
+const panel_column = 45
+
+pub fn Player.screen(edit self) -> Screen {
+  rows = @frame().runs().map(runs => {
+    var cells = List<Cell>()
+    for run in runs {
+      for glyph in run.text.chars { cells.push(Cell { glyph, style: run.style }) }
+    }
+
+    cells.grow_to(80, Cell { glyph: ' ', style: tui.Style {} })
+    cells
+  })
+
+  Screen { rows }
+}
+
+// Returns the words beside the chart.
+pub fn Screen.panel(self) -> Text {
+  @rows[1..22]
+    .map(row => row[panel_column..].map(cell => "{cell.glyph}").join("").trim_end() + "\n")
+    .join("")
+}
+
+// A foot is two columns wide and one row tall.
+pub fn Screen.at(self, point: Vector) -> Cell {
+  row = (F64(ball_row) - point.y).round().to_int_clamped(1, 21)
+  @rows[row][(F64(ball_column) + point.x * 2.0).round().to_int_clamped(0, 42)]
+}
