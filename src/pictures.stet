@@ -14,7 +14,7 @@ pub const ball = Style { color: :rgb(255, 255, 255), bold: true }
 const cup = Style { color: :rgb(255, 255, 255), background: :rgb(0, 0, 0), bold: true }
 const flag = Style { color: :rgb(255, 80, 70), bold: true }
 const golfer = Style { color: :rgb(0, 0, 0), background: :rgb(255, 224, 102), bold: true }
-const aim_line = Style { color: :rgb(255, 224, 102) }
+pub const aim_line = Style { color: :rgb(255, 224, 102) }
 const footprint = Style { color: :rgb(8, 40, 16) }
 const slope_arrow = Style { color: :rgb(215, 240, 190) }
 pub const contour = Style { color: :rgb(0, 24, 8), dim: true }

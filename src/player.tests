@@ -1,4 +1,5 @@
 // Plays the trainer by its keys and reads its screen. A Session runs the view with no terminal.
+import vectors { vec2 }
 import extra/term_ui as ui
 import extra/tui
 import ./app { App }
@@ -66,4 +67,37 @@ pub fn Screen.panel(self) -> Text {
 pub fn Screen.at(self, point: Vector) -> Cell {
   row = (F64(ball_row) - point.y).round().to_int_clamped(1, 21)
   @rows[row][(F64(ball_column) + point.x * 2.0).round().to_int_clamped(0, 42)]
+}
+
+// Returns the point at the middle of each of the chart's cells.
+pub fn cell_centers() -> List<Vector> {
+  List.filled_by(43 * 21, index => {
+    vec2(F64(index % 43 - ball_column) / 2.0, F64(ball_row - 1 - index / 43))
+  })
+}
+
+// Where each dot of a Braille character is, in feet from its cell's middle, in Unicode's order.
+pub const dot_offsets = [
+  vec2(-0.125, 0.375),
+  vec2(-0.125, 0.125),
+  vec2(-0.125, -0.125),
+  vec2(0.125, 0.375),
+  vec2(0.125, 0.125),
+  vec2(0.125, -0.125),
+  vec2(-0.125, -0.375),
+  vec2(0.125, -0.375),
+]
+
+// Returns the middle of each dot that has this style's color.
+pub fn Screen.dots(self, style: tui.Style) -> List<Vector> {
+  var dots = List<Vector>()
+  for center in cell_centers() {
+    cell = @at(center)
+    if cell.style.color != style.color or cell.glyph is not '⠁'..='⣿' { continue }
+    for bit, offset in dot_offsets {
+      if (Int(cell.glyph) >> bit) % 2 == 1 { dots.push(center + offset) }
+    }
+  }
+
+  dots
 }

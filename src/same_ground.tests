@@ -2,10 +2,13 @@
 // title names.
 import vectors { vec2 }
 import extra/term_ui as ui
+import extra/tui { Style }
 import ./green { Green, Number }
-import ./ground { Ground, Vector }
+import ./ground { Ground, Vector, is_on_green }
 import ./panels
-import ./player { Player }
+import ./pictures
+import ./player { Player, Screen, cell_centers, dot_offsets, keys_to_line_up }
+import ./rolling { Ball, Putt }
 import ./stroll { Direction, Stroll, Tilt }
 
 // Measures the fall from the heights alone, to the nearest percent.
@@ -104,4 +107,117 @@ test "she feels the right green after aiming, trying again and moving on" {
       expect_she_feels_her_green(edit player, number)
     }
   }
+}
+
+// Strikes the putt, or the nearest that the keys can choose, and skips to its review.
+fn review_of(number: Number, putt: Putt) -> Player {
+  var player = Player(number)
+  _ = player.press(keys_to_line_up(player.app, putt) + " \r")
+  player
+}
+
+// Returns how many different half inches of height there are at these offsets from a point.
+fn levels_around(ground: Ground, point: Vector, offsets: [Vector]) -> Size {
+  Set.of(offsets.map(offset => (ground.height_at(point + offset) * 24.0).floor().to_int())).size
+}
+
+test "the contours are this green's, half an inch apart" (number: Number, putt: Putt) {
+  ground = Green(number).ground
+  screen = review_of(number, putt).screen()
+  neighbors = [vec2(0.25, 0.0), vec2(-0.25, 0.0), vec2(0.0, 0.25), vec2(0.0, -0.25), vec2(0.0, 0.0)]
+  dots = screen.dots(pictures.contour)
+  expect dots.size > 50 and dots.all(dot => levels_around(ground, dot, neighbors) > 1)
+
+  // And no contour is left out.
+  for center in cell_centers() {
+    if screen.at(center).glyph == ' ' and dot_offsets.all(offset => is_on_green(center + offset)) {
+      expect levels_around(ground, center, dot_offsets) == 1
+    }
+  }
+}
+
+test "higher ground is lighter in the review" (number: Number, putt: Putt) {
+  ground = Green(number).ground
+  screen = review_of(number, putt).screen()
+  var lightness = List<Int>()
+  for center in cell_centers().sorted_by(center => ground.height_at(center)) {
+    cell = screen.at(center)
+    if cell.glyph == ' ' and cell.style.background is :rgb(red, green, blue) {
+      lightness.push(Int(red) + Int(green) + Int(blue))
+    }
+  }
+
+  expect lightness.is_sorted() and lightness[lightness.size - 1] - lightness[0] > 30
+}
+
+test "the review's arrows point down this green's slopes" (number: Number, putt: Putt) {
+  ground = Green(number).ground
+  screen = review_of(number, putt).screen()
+  arrows = cell_centers().filter(center => "→↗↑↖←↙↓↘·".char_list().has(screen.at(center).glyph))
+  expect arrows.size >= 12
+  for center in arrows {
+    expect_points_downhill(screen.at(center).glyph, surveyed_tilt(ground, center))
+  }
+}
+
+// Expects dots of this style along all of the path and nowhere else, except where they're covered
+// by a marker or by a line that's `above` them.
+fn expect_traced(screen: Screen, path: [Ball], style: Style, above: [Style]) {
+  // A dot is three inches square.
+  for dot in screen.dots(style) {
+    expect path.any(ball => (ball.position - dot).length() < 0.18)
+  }
+
+  for ball in path {
+    cell = screen.at(ball.position)
+    expect cell.style.color == style.color
+      or above.any(other => cell.style.color == other.color)
+      or cell.glyph is '○' | '●' | 'O' | '▶' | ','
+      or not is_on_green(ball.position)
+  }
+}
+
+test "the review traces her putt and the best one on this green" (number: Number, putt: Putt) {
+  var player = review_of(number, putt)
+  (green, screen) = (Green(number), player.screen())
+  hers = rolling.roll(green.ground, green.length, player.app.putt)
+  best = rolling.roll(green.ground, green.length, green.best)
+  expect_traced(screen, hers.path, pictures.ball, [pictures.bend])
+  expect_traced(screen, best.path, pictures.best_line, [pictures.ball, pictures.bend])
+
+  (rest, cup) = (rolling.resting_place(hers.path), vec2(0.0, F64(green.length)))
+  expect screen.at(rest).glyph == if hers.is_holed { 'O' } else { '●' }
+  expect screen.at(cup).glyph == 'O' or screen.at(cup) == screen.at(rest)
+}
+
+test "the ball that she watches is her putt, in real time" (number: Number, putt: Putt) {
+  var player = Player(number)
+  _ = player.press(keys_to_line_up(player.app, putt) + " ")
+  green = Green(number)
+  path = rolling.roll(green.ground, green.length, player.app.putt).path
+
+  // Even the softest putt rolls for longer than this.
+  for _ in 0..20 {
+    player.session.advance(40ms)
+    _ = player.frame()
+  }
+
+  screen = player.screen()
+  expect screen.at(path[80].position).glyph == '●'
+  expect_traced(screen, path[..81], pictures.ball, [])
+}
+
+test "the line that she aims along is the ball's path on level ground" (
+  number: Number,
+  putt: Putt,
+) {
+  var player = Player(number)
+  _ = player.press(keys_to_line_up(player.app, putt))
+  level = Ground { fall: vec2(0.0, 0.0) }
+  path = rolling.path_without_cup(level, player.app.green.length, player.app.putt)
+  dots = player.screen().dots(pictures.aim_line)
+  expect dots.all(dot => path.any(ball => (ball.position - dot).length() < 0.25))
+
+  // The cup and its flag can cover two feet of it.
+  expect dots.any(dot => (rolling.resting_place(path) - dot).length() < 2.75)
 }
