@@ -35,6 +35,9 @@ pub type App {
 pub fn App.new(number: Number, take record: Record) -> App {
   claim result.green.number == number and identical(result.record, record)
 
+  // The putt that's lined up for her tells her nothing but the distance.
+  claim result.putt == Putt { aim: 0, strength: (result.green.length + 1) * 12 }
+
   green = Green.new(number)
   App { green, stroll: Stroll.new(green.ground), putt: green.level_putt(), record }
 }

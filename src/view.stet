@@ -4,6 +4,7 @@ import extra/term_ui as ui
 import extra/tui { Key, Style }
 import ./app { App, Stage }
 import ./chart
+import ./ground { Ground }
 import ./panels
 import ./pictures
 import ./rolling { ticks_per_second }
@@ -32,6 +33,11 @@ pub fn show(edit app: App, warning: Text?) {
 }
 
 fn draw(app: App, warning: Text?) {
+  // Nothing on the screen is worked out from another green's ground, or from this one's until the
+  // review.
+  claim before Ground.height_at(surveyed, _) { may_show(app, surveyed) }
+  claim before Ground.fall_at(surveyed, _) { may_show(app, surveyed) }
+
   ui.row(() => {
     ui.label("Reading Greens by Foot", style: Style { bold: true })
     ui.spacer()
@@ -47,6 +53,10 @@ fn draw(app: App, warning: Text?) {
   ui.label("{help(app.stage)}   q quit", style: panels.muted)
 }
 
+spec fn may_show(app: App, surveyed: Ground) -> Bool {
+  app.stage is :reviewing(_) and identical(surveyed, app.green.ground)
+}
+
 // Only the review is given the green. The other stages get its length, and none of its ground.
 fn picture(app: App) -> chart.Chart {
   match app.stage {
@@ -57,7 +67,22 @@ fn picture(app: App) -> chart.Chart {
   }
 }
 
+// Before the putt, two greens that feel alike where she stands are drawn alike.
+pub proof fn picture_hides_the_ground(one: App, other: App) {
+  require one.stage is :walking | :aiming, one.stage == other.stage
+  require one.green.length == other.green.length
+  require one.stroll == other.stroll, one.putt == other.putt
+
+  claim if picture(one) returns drawn { identical(picture(other), drawn) }
+}
+
 fn panel(app: App) {
+  claim before panels.walking(stroll) { stroll == app.stroll }
+  claim before panels.aiming(putt) { putt == app.putt }
+  claim before panels.reviewing(green, stroll, shot) {
+    identical(app.stage, :reviewing(shot)) and identical(green, app.green) and stroll == app.stroll
+  }
+
   match app.stage {
     :walking => panels.walking(app.stroll)
     :aiming => panels.aiming(app.putt)

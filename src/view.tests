@@ -53,12 +53,19 @@ test "the best putt is watched all the way into the cup" {
   expect screens.size > player.app.green.length and player.press("").contains("Holed")
 }
 
-// Returns what's below the title, with its colors.
-fn Player.sight(edit self) -> List<List<tui.Run>> { @frame().runs()[1..] }
+// All that's on the screen but the green's number. What's below the title has its colors.
+data Sight { title: List<Text>, below: List<List<tui.Run>> }
+
+fn Player.sight(edit self) -> Sight {
+  frame = @frame()
+  title = frame.text().lines()[0].replace("Green {@app.green.number},", "")
+  Sight { title: title.words().map(word => "{word}"), below: frame.runs()[1..] }
+}
 
 test "before the putt, greens that feel alike look alike" {
-  keys = each("", "wwwa", "wwwwwwdd\r", "ww\raaw")
-  var seen = Map<(Int, Int, Int), List<List<tui.Run>>>(), compared = 0
+  whole_stroll = "wwwwwddwwwwwaaaassss"
+  keys = each("", "wwwa", "wwwwwwdd\r", "ww\raaw", whole_stroll, whole_stroll + "\rd")
+  var seen = Map<(Int, Int, Int), Sight>(), compared = 0
   for number in 1..=120 {
     var player = Player(number)
     _ = player.press(keys)
