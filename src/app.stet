@@ -1,6 +1,7 @@
 // The trainer's state, and what the golfer can do to it. This module knows nothing about the
 // screen.
 import ./green { Green, Number, aim_step, strength_step }
+import ./ground { is_on_green }
 import ./record { Attempt, Record }
 import ./rolling { Aim, Putt, Strength }
 import ./shot { Outcome, Shot }
@@ -29,8 +30,21 @@ pub type App {
     identical(shot, Shot.new(@green, @putt))
   }
 
+  // Only a strike ends the stroll, and until then she pays a step for each foot and gets none back.
+  claim every method except [strike] {
+    if (old self).is_before_putt() { @is_before_putt() }
+  }
+  claim every method {
+    if (old self).is_before_putt() {
+      (old @stroll).steps_left() - @stroll.steps_left()
+        == (@stroll.feet.x - old @stroll.feet.x).abs() + (@stroll.feet.y - old @stroll.feet.y).abs()
+    }
+  }
+
   // Walking, aiming, watching again and moving on all leave the record as it is.
   claim every method except [strike, catch_up] { identical(@record, old @record) }
+
+spec fn App.is_before_putt(self) -> Bool { @stage is :walking | :aiming }
 
 pub fn App.new(number: Number, take record: Record) -> App {
   claim result.green.number == number and identical(result.record, record)
@@ -44,6 +58,12 @@ pub fn App.new(number: Number, take record: Record) -> App {
 
 // While she aims, left and right move the aim, and forward and back change the strength.
 pub fn App.move(edit self, direction: Direction) {
+  // A step is never refused while she has one left, unless it would leave the green.
+  spec next = (old @stroll).feet.toward(direction)
+  claim if old @stage is :walking and (old @stroll).steps_left() > 0 and is_on_green(next.point()) {
+    @stroll.feet == next
+  }
+
   match @stage {
     :walking => @stroll.step(@green.ground, direction)
     :aiming => @putt = Putt {
@@ -122,6 +142,8 @@ pub fn App.try_again(edit self) {
 }
 
 pub fn App.next_green(edit self) {
+  claim if old @stage is not :reviewing(_) { identical(self, old self) }
+
   if @stage is :reviewing(_) { self = App.new(@record.first_unplayed_green(), @record) }
 }
 

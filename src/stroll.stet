@@ -40,7 +40,7 @@ pub type Stroll {
   pub readonly felt: Tilt,
   pub readonly footprints: List<Spot> = [],
 }
-  claim @footprints.size <= max_steps
+  claim @footprints.size <= 20
 
 // She begins at the ball.
 pub fn Stroll.new(ground: Ground) -> Stroll {
@@ -51,7 +51,11 @@ pub fn Stroll.new(ground: Ground) -> Stroll {
   Stroll { feet, felt: tilt_at(ground, feet) }
 }
 
-pub fn Stroll.steps_left(self) -> Int { max_steps - @footprints.size }
+pub fn Stroll.steps_left(self) -> Int {
+  claim result == 20 - @footprints.size
+
+  max_steps - @footprints.size
+}
 
 // Does nothing if she has no steps left, or would leave the green.
 pub fn Stroll.step(edit self, ground: Ground, direction: Direction) {
