@@ -1,6 +1,6 @@
 // The trainer's state, and what the golfer can do to it. This module knows nothing about the
 // screen.
-import ./green { Green, Number, aim_step, strength_step }
+import ./green { Green, Number, aim_step, is_on_steps, strength_step }
 import ./ground { is_on_green }
 import ./record { Attempt, Record }
 import ./rolling { Aim, Putt, Strength }
@@ -24,6 +24,9 @@ pub type App {
 
   // What she feels is this green's tilt where she stands.
   claim @stroll.felt == tilt_at(@green.ground, @stroll.feet)
+
+  // Her putt keeps to the same steps as the best one, so the keys can always take her there.
+  claim is_on_steps(@putt)
 
   // The ball that she watches and reviews is the putt that she lined up, rolled on this green.
   claim if @stage is :rolling(shot, _) | :reviewing(shot) {
@@ -63,6 +66,16 @@ pub fn App.move(edit self, direction: Direction) {
   claim if old @stage is :walking and (old @stroll).steps_left() > 0 and is_on_green(next.point()) {
     @stroll.feet == next
   }
+
+  // The aim and the strength move by one step, unless that would pass their limits.
+  spec aim = (old @putt).aim + 2 * direction.x
+  spec strength = (old @putt).strength + 6 * direction.y
+  claim @putt
+    == if old @stage is :aiming and -72 <= aim <= 72 and 24 <= strength <= 360 {
+      Putt { aim, strength }
+    } else {
+      old @putt
+    }
 
   match @stage {
     :walking => @stroll.step(@green.ground, direction)

@@ -28,19 +28,31 @@ pub type Green {
   pub readonly length: Length,
   pub readonly best: Putt,
 }
+  // Every green is gentle, and is holed by a putt that the keys can choose.
+  claim @ground.is_gentle()
+  claim roll(@ground, @length, @best).is_holed and is_on_steps(@best)
+
+  // That putt allows 10 to 48 inches of curve, toward the side of the cup that's uphill.
+  claim 10 <= @best.aim.abs() <= 48
+  claim if @best.aim < 0 {
+    @ground.fall_at(cup_at(@length)).x > 0.0
+  } else {
+    @ground.fall_at(cup_at(@length)).x < 0.0
+  }
+
+// The aim moves by 2 inches and the strength by 6.
+pub spec fn is_on_steps(putt: Putt) -> Bool { putt.aim % 2 == 0 and putt.strength % 6 == 0 }
 
 // Draws layouts until one is fair. The same number always gives the same green.
 pub fn Green.new(number: Number) -> Green uses nothing {
   claim result.number == number
-  claim roll(result.ground, result.length, result.best).is_holed
 
   var rng = random.new(number)
   loop {
     ground = Ground.random(edit rng)
     length = rng.between(rolling.min_length, rolling.max_length)
     best = propose_putt(ground, length) else continue
-    green = Green { number, ground, length, best }
-    if green.is_fair() { return green }
+    if is_fair(ground, length, best) { return Green { number, ground, length, best } }
   }
 }
 
@@ -61,16 +73,19 @@ pub fn Green.level_putt(self) -> Putt { level_putt(@length) }
 
 fn level_putt(length: Length) -> Putt { Putt { aim: 0, strength: (length + best_overrun) * 12 } }
 
-fn Green.is_fair(self) -> Bool {
-  rise_to_high_side = -@ground.fall_at(cup_at(@length)).x * F64(@high_side().sign)
-  min_curve <= @allowance(@best) <= max_curve
+fn is_fair(ground: Ground, length: Length, best: Putt) -> Bool {
+  fall_to_right = ground.fall_at(cup_at(length)).x
+  rise_to_high_side = if best.aim < 0 { fall_to_right } else { -fall_to_right }
+  min_curve <= best.aim.abs() <= max_curve
     and rise_to_high_side >= min_slope_across_cup
-    and roll(@ground, @length, @best).is_holed
+    and roll(ground, length, best).is_holed
 }
 
 // Corrects a putt by each of its misses in turn, as a golfer would. It's only a proposal, since it
 // may not settle on a putt that drops.
 fn propose_putt(ground: Ground, length: Length) -> Putt? {
+  claim if result is some(proposed) { is_on_steps(proposed) }
+
   var putt = level_putt(length)
   for _ in 0..8 {
     path = rolling.path_without_cup(ground, length, putt)

@@ -28,3 +28,12 @@ test "greens differ in length and in the way that they curve" {
   expect 12 <= greens.count(green => green.high_side() is :left) <= 28
   expect Set.of(greens.map(green => green.length)).size == 7
 }
+
+// A record names its greens by number, so a later version shouldn't change them unawares.
+test "the first 300 greens have the cups and the best putts that they always had" {
+  greens = List.filled_by(300, index => Green.new(index + 1))
+  checksum = greens.sum(
+    green => green.number * (green.length + 100 * green.best.aim + 10_000 * green.best.strength)
+  )
+  expect checksum == 74_344_063_866
+}

@@ -65,6 +65,8 @@ pub fn is_on_green(point: Vector) -> Bool {
 
 // Draws grounds until one is gentle.
 pub fn Ground.random(edit rng: Rng) -> Ground {
+  claim result.is_gentle()
+
   loop {
     var ground = Ground {
       fall: vec2(between(edit rng, -0.022, 0.022), between(edit rng, -0.016, 0.016)),
@@ -87,12 +89,16 @@ fn random_mound(edit rng: Rng) -> Mound {
 
 fn between(edit rng: Rng, low: F64, high: F64) -> F64 { low + (high - low) * rng.float() }
 
-fn Ground.is_gentle(self) -> Bool {
-  for y in near_edge..=far_edge {
-    for x in -half_width..=half_width {
-      if @fall_at(vec2(F64(x), F64(y))).length() > steepest_slope { return false }
+pub fn Ground.is_gentle(self) -> Bool {
+  claim if result {
+    every y in -2..19 {
+      every x in -10..11 { @slope_at(x, y) <= 0.045 }
     }
   }
 
-  true
+  every y in near_edge..far_edge + 1 {
+    every x in -half_width..half_width + 1 { @slope_at(x, y) <= steepest_slope }
+  }
 }
+
+fn Ground.slope_at(self, x: Int, y: Int) -> F64 { @fall_at(vec2(F64(x), F64(y))).length() }

@@ -53,6 +53,16 @@ test "the best putt is watched all the way into the cup" {
   expect screens.size > player.app.green.length and player.press("").contains("Holed")
 }
 
+test "the keys can hole any green, from wherever they were left" (
+  number: green.Number,
+  first: rolling.Putt,
+) {
+  var player = Player(number)
+  _ = player.press(keys_to_line_up(player.app, first) + escape)
+  screen = player.press(keys_to_line_up(player.app, player.app.green.best) + " \r")
+  expect screen.contains("It's in the cup!")
+}
+
 // All that's on the screen but the green's number. What's below the title has its colors.
 data Sight { title: List<Text>, below: List<List<tui.Run>> }
 
