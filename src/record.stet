@@ -9,6 +9,12 @@ import ./shot { Outcome, Shot }
 pub data Attempt { green: Number, outcome: Outcome, allowed: Aim, needed: Aim }
 
 pub fn Attempt.new(green: Green, shot: Shot) -> Attempt {
+  claim result.green == green.number and result.outcome == shot.outcome
+
+  // Curve is counted toward the side of the cup that's uphill.
+  spec uphill = if green.ground.fall_at(rolling.cup_at(green.length)).x > 0.0 { -1 } else { 1 }
+  claim result.allowed == shot.putt.aim * uphill and result.needed == green.best.aim * uphill
+
   Attempt {
     green: green.number,
     outcome: shot.outcome,

@@ -25,6 +25,14 @@ pub fn Shot.new(green: Green, putt: Putt) -> Shot uses nothing {
   claim result.putt == putt
   claim identical(result.path, rolling.roll(green.ground, green.length, putt).path)
   claim (result.outcome is :holed) == rolling.roll(green.ground, green.length, putt).is_holed
+  claim (result.outcome is :short)
+    == (result.outcome is not :holed and not result.path.any(ball => is_level(green, ball)))
+
+  // A miss is low just if it first draws level with the cup on the side that the ground falls to.
+  claim if result.outcome is :missed_high | :missed_low {
+    result.path.first_where(ball => is_level(green, ball)) is some(passing)
+      and (result.outcome is :missed_low) == is_below_cup(green, passing)
+  }
 
   rolled = rolling.roll(green.ground, green.length, putt)
 
@@ -32,6 +40,14 @@ pub fn Shot.new(green: Green, putt: Putt) -> Shot uses nothing {
   end = tick_at_cup(rolled.path, green.length) else rolled.path.size - 1
   bend = greatest_bend(rolled.path[..end + 1])
   Shot { putt, path: rolled.path, outcome: outcome_of(green, rolled), bend }
+}
+
+spec fn is_level(green: Green, ball: Ball) -> Bool { ball.position.y >= F64(green.length) }
+
+// This asks the ground at the cup, where the code goes by the side that the best putt is aimed to.
+spec fn is_below_cup(green: Green, ball: Ball) -> Bool {
+  fall_to_right = green.ground.fall_at(rolling.cup_at(green.length)).x
+  (ball.position.x > 0.0 and fall_to_right > 0.0) or (ball.position.x < 0.0 and fall_to_right < 0.0)
 }
 
 // A ball that runs over the very center of the cup counts as high, since it didn't fall away.
@@ -42,11 +58,13 @@ fn outcome_of(green: Green, rolled: Roll) -> Outcome {
 
   if rolled.is_holed { return :holed }
   tick = tick_at_cup(rolled.path, green.length) else return :short
-  if rolled.path[tick].position.x * F64(green.high_side().sign) < 0.0 {
-    :missed_low
-  } else {
-    :missed_high
+  across = rolled.path[tick].position.x
+  is_low = match green.high_side() {
+    :left => across > 0.0
+    :right => across < 0.0
   }
+
+  if is_low { :missed_low } else { :missed_high }
 }
 
 // Finds the stretch that moved the ball farthest off its line by the end of the path. A turn moves
