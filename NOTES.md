@@ -24,6 +24,7 @@
 - A miss is high or low by the side on which it first draws level with the cup. Dead center counts as high.
 - A miss allowed too little or too much curve if it was aimed over 2 in from the best putt, whatever its pace. So a firm putt can miss high and still have allowed too little.
 - A habit is judged on her first putt on each of her last 20 greens, once she has played 5. It has to show on more than half of them, and twice as often as its opposite.
+- Putts from several windows are in the order that they were saved. A window takes in the others' putts whenever it saves one of its own.
 - Trying a green again gives a fresh stroll, and counts in the record but not toward a habit. She can't move on from a green without putting.
 - The review says that she stood on the marked stretch if she was ever within a foot of it.
 - If a save fails, she's warned and can play on. It's tried again at the next putt and at the end, and the program exits with 1 if that last try fails.

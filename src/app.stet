@@ -166,5 +166,7 @@ pub fn App.catch_up(edit self, saved: Record) {
     @record.attempts.get(id) == ((old @record).attempts.get(id) else saved.attempts.get(id))
   }
 
-  @record.add_all(saved)
+  claim @record.attempts.keys().first_items(saved.attempts.size) == saved.attempts.keys()
+
+  @record.catch_up(saved)
 }

@@ -75,6 +75,20 @@ pub fn Record.add_all(edit self, other: Record) {
   for id, attempt in other.attempts { @add(id, attempt) }
 }
 
+// Like `add_all`, but the attempts take the order that they have in `saved`. Her habit goes by her
+// first putt on a green, and every window has to agree on which that was.
+pub fn Record.catch_up(edit self, saved: Record) {
+  claim every id: Text {
+    @attempts.get(id) == ((old @attempts).get(id) else saved.attempts.get(id))
+  }
+
+  claim @attempts.keys().first_items(saved.attempts.size) == saved.attempts.keys()
+
+  var merged = copy saved.attempts
+  for id, attempt in @attempts { merged[id] = attempt }
+  @attempts = merged
+}
+
 pub fn Record.first_unplayed_green(self) -> Number {
   played = Set.of(@attempts.map((_, attempt) => attempt.green))
   var number: Number = 1

@@ -55,6 +55,22 @@ test "two windows that save at the same moment keep both putts" with scenarios {
   })
 }
 
+test "a green that she has seen in one window isn't a fresh read in another" with scenarios {
+  scenarios.run(main.main, autostart: false, () => {
+    (first, second) = (open_window(1), open_window(1))
+    first.type_text("\r \r")
+    wait(1s)
+    expect screen_of(first).contains("Too little curve") and screen_of(first).contains("▼")
+
+    // She copies the best putt from the first window's review.
+    second.type_text("\rdddddss \r")
+    wait(1s)
+    expect screen_of(second).contains("It's in the cup!")
+    expect screen_of(second).contains("Your record: 2 putts")
+    expect screen_of(second).contains("▼")
+  })
+}
+
 test "a putt that couldn't be saved is saved later, once" with scenarios {
   scenarios.run(main.main, autostart: false, () => {
     window = open_window(1)
