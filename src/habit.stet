@@ -25,13 +25,27 @@ pub fn reading(attempt: Attempt) -> Reading {
 
 // Only her first putt on a green is a read, since after that she has seen its contours.
 pub fn latest_reads(record: Record) -> List<Attempt> {
+  claim result == first_putts(record.attempts.values()).last_items(20)
+
   var played = Set<Number>(), reads = List<Attempt>()
   for _, attempt in record.attempts {
+    spec done = record.attempts.values()[..record.attempts.size - _rest.size()]
+
+    invariant reads == first_putts(done)
+    invariant every green: Number { played.has(green) == done.any(putt => putt.green == green) }
+
     if not played.has(attempt.green) { reads.push(attempt) }
     played.add(attempt.green)
   }
 
   reads.last_items(max_reads)
+}
+
+// Leaves out each putt on a green that she had played before.
+spec fn first_putts(putts: [Attempt]) -> [Attempt] {
+  latest = putts.last() else return []
+  earlier = putts[..putts.size - 1]
+  first_putts(earlier) + if earlier.any(putt => putt.green == latest.green) { [] } else { [latest] }
 }
 
 pub type Habit = too_early | under_reads | over_reads | balanced
@@ -49,6 +63,15 @@ pub fn habit_in(reads: [Attempt]) -> Habit {
   // And it isn't kept from her if two reads in three show it.
   claim if reads.size >= 5 and 3 * count_of(reads, :too_little) >= 2 * reads.size {
     result is :under_reads
+  }
+
+  // The same goes for too much curve.
+  claim if result is :over_reads {
+    2 * reads.count(putt => putt.outcome is not :holed and putt.allowed > putt.needed) > reads.size
+  }
+
+  claim if reads.size >= 5 and 3 * count_of(reads, :too_much) >= 2 * reads.size {
+    result is :over_reads
   }
 
   if reads.size < min_reads { return :too_early }

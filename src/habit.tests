@@ -18,7 +18,7 @@ fn habit_after(letters: Str) -> Habit { habit_in(latest_reads(record_of(letters)
 test "a habit takes five reads, a majority, and twice as many as the opposite" {
   expect habit_after(each("", "LLLL")) == :too_early
   expect habit_after(each("LLLLL", "LLLHH", "LLLLMM")) == :under_reads
-  expect habit_after(each("MMMMM", "MMMHL")) == :over_reads
+  expect habit_after(each("MMMMM", "MMMHL", "MMMMLL")) == :over_reads
   expect habit_after(each("HHHHH", "LLLHHH", "LLLMM", "MMMLL", "MMMHHH")) == :balanced
 }
 
