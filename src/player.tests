@@ -33,6 +33,13 @@ pub fn keys_to_line_up(app: App, putt: rolling.Putt) -> Text {
     + (if harder < 0 { "s" } else { "w" }).repeat(harder.abs())
 }
 
+// Strikes the putt, or the nearest that the keys can choose, and skips to its review.
+pub fn review_of(number: green.Number, putt: rolling.Putt) -> Player {
+  var player = Player(number)
+  _ = player.press(keys_to_line_up(player.app, putt) + " \r")
+  player
+}
+
 pub data Cell { glyph: Char, style: tui.Style }
 
 // A screen of 80 by 24. It's read without the help of chart.stet, so that a slip there shows.

@@ -7,7 +7,7 @@ import ./green { Green, Number }
 import ./ground { Ground, Vector, is_on_green }
 import ./panels
 import ./pictures
-import ./player { Player, Screen, cell_centers, dot_offsets, keys_to_line_up }
+import ./player { Player, Screen, cell_centers, dot_offsets, keys_to_line_up, review_of }
 import ./rolling { Ball, Putt }
 import ./stroll { Direction, Stroll, Tilt }
 
@@ -107,13 +107,6 @@ test "she feels the right green after aiming, trying again and moving on" {
       expect_she_feels_her_green(edit player, number)
     }
   }
-}
-
-// Strikes the putt, or the nearest that the keys can choose, and skips to its review.
-fn review_of(number: Number, putt: Putt) -> Player {
-  var player = Player(number)
-  _ = player.press(keys_to_line_up(player.app, putt) + " \r")
-  player
 }
 
 // Returns how many different half inches of height there are at these offsets from a point.

@@ -1,0 +1,91 @@
+// What the words beside the chart tell her about a putt, and about her record.
+import extra/term_ui as ui
+import ./app { App }
+import ./green { Green, Number }
+import ./player { Player, review_of }
+import ./record { Attempt, Record }
+import ./rolling { Putt }
+import ./shot { Outcome }
+
+test "the review names what the ball did on this green" (number: Number, putt: Putt) {
+  var player = review_of(number, putt)
+  green = Green(number)
+  rolled = rolling.roll(green.ground, green.length, player.app.putt)
+  lines = player.screen().panel().lines()
+  if rolled.is_holed {
+    expect lines[..2] == ["Holed", "It's in the cup!"]
+    return
+  }
+
+  passing = rolled.path.first_where(ball => ball.position.y >= F64(green.length)) else {
+    expect lines[0] == "Short" and lines[1].ends_with(" short.")
+    return
+  }
+
+  is_downhill = passing.position.x * green.ground.fall_at(rolling.cup_at(green.length)).x > 0.0
+  expect lines[0] == if is_downhill { "Missed low" } else { "Missed high" }
+  if passing.position.x.abs() > 0.05 {
+    expect lines[1].contains(if passing.position.x > 0.0 { " in right, " } else { " in left, " })
+  }
+}
+
+test "the review says where the ball finished" {
+  (aim, strength, words) = each(
+    (-30, 96, "It stopped 5 ft 3 in short."),
+    (-30, 360, "22 in left, and into the rough."),
+    (-10, 300, "Over the cup, and into the rough."),
+  )
+  expect review_of(4, Putt { aim, strength }).screen().panel().lines()[1] == words
+}
+
+// Green 4's best putt is 30 inches left, with a strength of 156.
+test "the advice compares her curve and her pace with the best putt's" {
+  (aim, strength, advice) = each(
+    (-20, 162, "Too little curve, good pace."),
+    (-20, 168, "Too little curve, too firm."),
+    (-40, 150, "Too much curve, good pace."),
+    (-40, 144, "Too much curve, too soft."),
+    (-28, 120, "Good line, too soft."),
+    (-32, 240, "Good line, too firm."),
+    (-32, 162, "Very nearly."),
+    (-30, 156, "Well read."),
+  )
+  expect review_of(4, Putt { aim, strength }).screen().panel().lines()[5] == advice
+}
+
+// Each putt is on a new green that needed 20 inches. Returns the record's panel as one line.
+fn record_shown(putts: [(Outcome, rolling.Aim)]) -> Text {
+  var record = Record()
+  for index, (outcome, allowed) in putts {
+    record.add("{index}", Attempt { green: index + 1, outcome, allowed, needed: 20 })
+  }
+
+  var player = Player { app: App(99, record), session: ui.Session.new((80, 24)) }
+  player.screen().panel().words().list().join(" ")
+}
+
+test "the record shows each count under its own name, and a mark for each read" {
+  shown = record_shown([
+    (:short, 20),
+    (:missed_low, 10),
+    (:holed, 10),
+    (:missed_high, 30),
+    (:missed_low, 10),
+    (:short, 10),
+    (:missed_high, 30),
+    (:missed_low, 10),
+    (:short, 20),
+    (:missed_low, 20),
+  ])
+  expect shown.ends_with(
+    "Your record: 10 putts Holed 1 Missed high 2 Short 3 Missed low 4 ●▼●▲▼▼▲▼●● "
+      + "No habit: too little curve (▼) on 4 of 10, too much (▲) on 2."
+  )
+}
+
+test "a habit is told with the number of greens that showed it" {
+  (allowed, words) = each((10, "too little curve (▼)"), (30, "too much curve (▲)"))
+  shown =
+    record_shown(List.filled_by(7, index => (Outcome.short, if index < 4 { allowed } else { 20 })))
+  expect shown.ends_with("Habit: {words} on 4 of your last 7 greens.")
+}
