@@ -12,6 +12,9 @@ import ./record { Record }
 import ./record_file
 import ./view
 
+// The record's file is only ever changed by merging, which loses nothing.
+claim never uses files except [record_file.usual_path, record_file.merge]
+
 // Walk a green, feel its slope and putt. Then see how it really lay.
 data Options {
   green: green.Number?,  // start on green number N, and not the first that you haven't played

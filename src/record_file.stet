@@ -18,10 +18,24 @@ pub fn usual_path() -> Path {
 pub fn merge(path: Path, record: Record, wait: Duration) -> Record {
   var merged = Record.new()
   io.update(path, wait: wait, f: contents => {
-    merged = if contents is some(saved) { json.decode_saved<Record>(saved) } else { Record.new() }
+    // What's written keeps all that the file held, and adds just the attempts that it lacked.
+    claim if succeeds {
+      json.spells(result[..result.size - 1], merged)
+        and if record_in(contents) returns saved {
+          every id: Text {
+            merged.attempts.get(id) == (saved.attempts.get(id) else record.attempts.get(id))
+          }
+        }
+    }
+
+    merged = record_in(contents)
     merged.add_all(record)
     (json.encode(merged) + "\n").into_bytes()
   })
 
   merged
+}
+
+fn record_in(contents: [u8]?) -> Record {
+  if contents is some(saved) { json.decode_saved<Record>(saved) } else { Record.new() }
 }

@@ -186,6 +186,18 @@ test "whatever she presses, the record has one attempt for each strike" (choices
   expect player.app.record.attempts.map((_, attempt) => attempt.outcome) == outcomes
 }
 
+// The claim that a strike is counted relies on its id being new.
+test "no two strikes share an id, even for the same putt in different windows" {
+  var ids = Set<Text>()
+  for _ in 0..10 {
+    var player = Player(1)
+    _ = player.press("\r \rr".repeat(20))
+    ids.extend(player.app.record.attempts.keys())
+  }
+
+  expect ids.size == 200
+}
+
 test "a window that's too small says so, and only q works" {
   var player = Player(1, (79, 24))
   expect player.press("w").contains("at least 80 by 24") and player.app.stroll.steps_left() == 20

@@ -86,6 +86,20 @@ test "a putt that couldn't be saved is saved later, once" with scenarios {
   })
 }
 
+test "the warning goes once a save works" with scenarios {
+  scenarios.run(main.main, autostart: false, () => {
+    window = open_window(1)
+    for is_full in [true, false] {
+      main_host().set_disk_fault(if is_full { :full } else { :ok })
+      window.type_text(one_putt)
+      wait(1s)
+      expect screen_of(window).contains("isn't saved") == is_full
+    }
+
+    expect putts_by_green() == [2, 0, 0]
+  })
+}
+
 test "no crash or disk fault loses an earlier putt, or counts one twice" with scenarios {
   scenarios.run(main.main, autostart: false, () => {
     earlier = open_window(1)
