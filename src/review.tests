@@ -1,11 +1,12 @@
 // What the words beside the chart tell her about a putt, and about her record.
+import vectors { vec2 }
 import extra/term_ui as ui
 import ./app { App }
 import ./green { Green, Number }
 import ./player { Player, review_of }
 import ./record { Attempt, Record }
 import ./rolling { Putt }
-import ./shot { Outcome }
+import ./shot { Outcome, Shot }
 
 test "the review names what the ball did on this green" (number: Number, putt: Putt) {
   var player = review_of(number, putt)
@@ -88,4 +89,14 @@ test "a habit is told with the number of greens that showed it" {
   shown =
     record_shown(List.filled_by(7, index => (Outcome.short, if index < 4 { allowed } else { 20 })))
   expect shown.ends_with("Habit: {words} on 4 of your last 7 greens.")
+}
+
+test "she stood on the marked stretch if any of her stroll was within a foot of it" {
+  steps = each(0..=12)
+  var player = Player(4)
+  screen = player.press("w".repeat(steps) + "\raaaaaaa \r")
+  shot = Shot(Green(4), player.app.putt)
+  was_there = List.filled_by(steps + 1, y => vec2(0.0, F64(y))).any(spot => shot.is_at_bend(spot))
+  expect screen.contains("You stood there.") == was_there
+  expect screen.contains("That was the place to stand.") == not was_there
 }

@@ -24,7 +24,9 @@ fn surveyed_tilt(ground: Ground, point: Vector) -> Tilt {
 // Reads a line such as "Falls left   2%  clearly".
 fn percent_after(panel: Str, way: Str) -> Int {
   line = panel.lines().first_where(line => line.starts_with(way)) else return 0
-  line.trim_prefix(way).cut('%').0.trim().to_int() else panic("there's no percent in {line}")
+  percent = line.trim_prefix(way).cut('%').0.trim().to_int() else panic("no percent in {line}")
+  expect line.ends_with(["slightly", "clearly", "strongly", "steeply"][min(percent, 4) - 1])
+  percent
 }
 
 fn expect_words_say(panel: Str, tilt: Tilt) {
@@ -107,6 +109,14 @@ test "she feels the right green after aiming, trying again and moving on" {
       expect_she_feels_her_green(edit player, number)
     }
   }
+}
+
+test "her footprints are where she walked" {
+  var player = Player(1)
+  _ = player.press("dwwa")
+  screen = player.screen()
+  expect cell_centers().filter(center => screen.at(center).glyph == '"')
+    == [vec2(1.0, 2.0), vec2(1.0, 1.0), vec2(1.0, 0.0)]
 }
 
 // Returns how many different half inches of height there are at these offsets from a point.
