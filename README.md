@@ -20,19 +20,26 @@ It needs a terminal of at least 80 by 24, with a font that has Braille dots.
 Each putt is saved as you strike it, in `greens/record.json` under `$XDG_STATE_HOME`, or else `%LOCALAPPDATA%` or `~/.local/state`. Delete that file between sittings to start afresh.
 
 ## What's proved
-- A strike adds exactly one to the record, under the outcome of the ball that then rolls, and the four counts always add up to the number of putts. That relies on each strike's random id being new. Walking, aiming, watching again and moving on leave the record alone, and merging two records loses, changes and invents nothing.
-- A putt is called holed just when its roll drops, and short just when it neither drops nor gets level with the cup.
-- A stroll has at most 20 steps, each of which moves you one foot.
-- Of the putts that a habit is judged on, you're told that you allow too little curve only if most were misses with less curve than the best putt. You're always told if there are at least five, and two in three missed with over two inches too little. Choosing those putts is only tested.
+Each proof is about the calls that return, so none says that a ball stops or that the program can't panic.
 
-The compiler checks that a roll depends on nothing but the ground, the cup, the aim and the strength, so an identical putt follows an identical path.
+- **Same ground.** The tilt that you feel is taken from the green you're on, where you stand. The ball that you watch and review is the putt that you lined up, rolled on that green. Every height and slope that the review looks up is that green's. Working out a slope and drawing it are only tested.
+- **Same putt, same path.** Your green is always the one that its number stands for, and only moving on changes it. The compiler checks that a green depends on nothing but its number, and a roll on nothing but the ground, the cup, the aim and the strength.
+- **Counted once.** A strike adds exactly one attempt to the record, with that green's number, your aim and the outcome of the ball that then rolls. That relies on its random id being new. No ball rolls without a strike, the four counts add up to the number of putts, and walking, aiming, watching again and moving on leave the record alone.
+- **Saving.** What a save writes keeps every attempt that it read from the file, and adds just those that the file lacked. Nothing else writes a file. A window that takes in other windows' putts keeps its own, and follows the file's order. That a save happens, and reaches the disk, is only tested.
+- **No peeking.** Before the putt, the picture of the green depends only on the cup's distance, your stroll, the tilt where you stand and the putt that you've lined up, which on a new green starts out straight and set by the distance alone. Nothing on the screen looks up a height or a slope until the review. That the words give nothing else away is only tested.
+- **A limited stroll.** You get 20 steps before a putt. Each moves you one foot, and nothing else spends one or gives one back. A step that you have left is refused only at the green's edge, whose shape is only tested.
+- **Choosing the best putt.** Your putt and the best one keep to the same steps of aim and strength, and each move changes yours by one step, up to its limits.
+- **An honest review.** A putt is holed just when its roll drops, and short just when it neither drops nor gets level with the cup. Any other is low just when it first draws level on the side that the ground at the cup falls to, and otherwise high. Curve is counted toward the uphill side.
+- **Your habit** is judged on your first putts on your last 20 greens. You're told that you allow too little curve only if most of those were misses with less curve than the best putt. You're always told if there are at least five, and two in three missed with over two inches too little. The same goes for too much. Putting the verdict into words is only tested.
 
 ## What's checked at run time
-Each green is checked, as it's made, to be holed by its best putt.
+Each green is checked as it's made, and another layout is drawn if it fails. It has to be no steeper than 4.5% at any whole foot, and be holed by its best putt, with 10 to 48 inches of curve toward the uphill side of the cup. It's proved that no green gets by without meeting those. That one is always found is only tested.
 
 ## What's only tested
-- That the tilt you feel, the roll and the contours agree. They read one description of the ground, and tests compare the tilt and the ball's energy with its heights.
-- That greens are gentle, that every ball stops, and that the keys can choose the best putt.
-- Telling high from low, and finding the stretch that bent the ball most.
-- The screen and its keys, including that nothing but the tilt shows before the putt.
-- Saving, with several windows at once, crashes and a failing disk.
+- That the slope, the roll and the heights agree. Tests compare the tilt and the ball's energy with the heights.
+- That the screen shows the ground truly. Tests read the words, the soles, the arrows, the contours, the shading and the paths off the screen, on generated greens, and compare them with that green's heights and rolls. The words and the soles are tried on every tilt up to 5% each way.
+- That greens are gentle between the whole feet too, that every ball stops, and when a ball drops.
+- That a green and a putt stay the same from one version to the next.
+- Finding the stretch that bent the ball most.
+- The keys, and the words of the review and the record.
+- That ids are new, reading the record's file, and saving with several windows at once, crashes and a failing disk.
