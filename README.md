@@ -24,8 +24,8 @@ Each proof is about the calls that return, so none says that a ball stops or tha
 
 - **Same ground.** The tilt that you feel is taken from the green you're on, where you stand. The ball that you watch and review is the putt that you lined up, rolled on that green. Every height and slope that the review looks up is that green's. Working out a slope and drawing it are only tested.
 - **Same putt, same path.** Your green is always the one that its number stands for, and only moving on changes it. The compiler checks that a green depends on nothing but its number, and a roll on nothing but the ground, the cup, the aim and the strength.
-- **Counted once.** A strike adds exactly one attempt to the record, with that green's number, your aim and the outcome of the ball that then rolls. That relies on its random id being new. No ball rolls without a strike, the four counts add up to the number of putts, and walking, aiming, watching again and moving on leave the record alone.
-- **Saving.** What a save writes keeps every attempt that it read from the file, and adds just those that the file lacked. Nothing else writes a file. A window that takes in other windows' putts keeps its own, and follows the file's order. That a save happens, and reaches the disk, is only tested.
+- **Counted once.** A strike adds exactly one attempt to the record, with that green's number, your aim and the outcome of the ball that then rolls. That relies on its random id being new. Only a strike ends your stroll and your aiming, the four counts add up to the number of putts, and walking, aiming, watching again and moving on leave the record alone.
+- **Saving.** What a save writes keeps every attempt that it read from the file, and adds just those that the file lacked. No other code uses files, except to make the record's folder. A window that takes in other windows' putts keeps its own, and follows the file's order. That a save happens, and reaches the disk, is only tested.
 - **No peeking.** Before the putt, the picture of the green depends only on the cup's distance, your stroll, the tilt where you stand and the putt that you've lined up, which on a new green starts out straight and set by the distance alone. Nothing on the screen looks up a height or a slope until the review. That the words give nothing else away is only tested.
 - **A limited stroll.** You get 20 steps before a putt. Each moves you one foot, and nothing else spends one or gives one back. A step that you have left is refused only at the green's edge, whose shape is only tested.
 - **Choosing the best putt.** Your putt and the best one keep to the same steps of aim and strength, and each move changes yours by one step, up to its limits.

@@ -51,6 +51,7 @@ spec fn App.is_before_putt(self) -> Bool { @stage is :walking | :aiming }
 
 pub fn App.new(number: Number, take record: Record) -> App {
   claim result.green.number == number and identical(result.record, record)
+  claim result.stage is :walking and result.stroll.steps_left() == 20
 
   // The putt that's lined up for her tells her nothing but the distance.
   claim result.putt == Putt { aim: 0, strength: (result.green.length + 1) * 12 }
@@ -151,11 +152,17 @@ pub fn App.watch_again(edit self) {
 
 // She gets a fresh stroll, and her last putt is still lined up.
 pub fn App.try_again(edit self) {
+  claim if old @stage is :reviewing(_) { @stage is :walking and @stroll.steps_left() == 20 }
+
   if @stage is :reviewing(_) { (@stroll, @stage) = (Stroll.new(@green.ground), :walking) }
 }
 
 pub fn App.next_green(edit self) {
-  claim if old @stage is not :reviewing(_) { identical(self, old self) }
+  claim if old @stage is :reviewing(_) {
+    identical(self, App.new(@record.first_unplayed_green(), @record))
+  } else {
+    identical(self, old self)
+  }
 
   if @stage is :reviewing(_) { self = App.new(@record.first_unplayed_green(), @record) }
 }
