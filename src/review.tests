@@ -9,8 +9,8 @@ import ./rolling { Putt }
 import ./shot { Outcome, Shot }
 
 test "the review names what the ball did on this green" (number: Number, putt: Putt) {
-  var player = review_of(number, putt)
   green = Green(number)
+  var player = review_of(number, each(putt, green.best))
   rolled = rolling.roll(green.ground, green.length, player.app.putt)
   lines = player.screen().panel().lines()
   if rolled.is_holed {

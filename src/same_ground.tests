@@ -181,8 +181,9 @@ fn expect_traced(screen: Screen, path: [Ball], style: Style, above: [Style]) {
 }
 
 test "the review traces her putt and the best one on this green" (number: Number, putt: Putt) {
-  var player = review_of(number, putt)
-  (green, screen) = (Green(number), player.screen())
+  green = Green(number)
+  var player = review_of(number, each(putt, green.best))
+  screen = player.screen()
   hers = rolling.roll(green.ground, green.length, player.app.putt)
   best = rolling.roll(green.ground, green.length, green.best)
   expect_traced(screen, hers.path, pictures.ball, [pictures.bend])
