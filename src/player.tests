@@ -1,4 +1,5 @@
 // Plays the trainer by its keys and reads its screen. A Session runs the view with no terminal.
+import colors { ColorSupport }
 import vectors { vec2 }
 import extra/term_ui as ui
 import extra/tui
@@ -49,8 +50,17 @@ const ball_column = 21
 const ball_row = 19
 const panel_column = 45
 
-pub fn Player.screen(edit self) -> Screen {
-  rows = @frame().runs().map(runs => {
+pub fn Player.screen(edit self) -> Screen { Screen.of(@frame()) }
+
+// Returns what a terminal with these colors shows, once it has been sent the nearest that it has.
+pub fn Player.screen_in(edit self, palette: ColorSupport) -> Screen {
+  var display = tui.Display.new(tui.Modes { palette }), terminal = tui.Pane.new(80, 24, 0)
+  _ = terminal.push(display.draw(@frame()).bytes)
+  Screen.of(terminal.frame(0))
+}
+
+fn Screen.of(frame: tui.Frame) -> Screen {
+  rows = frame.runs().map(runs => {
     var cells = List<Cell>()
     for run in runs {
       for glyph in run.text.chars { cells.push(Cell { glyph, style: run.style }) }
