@@ -1,6 +1,34 @@
 // The chart as it's shown on terminals that have fewer colors than it's drawn in.
+import colors { ColorSupport }
 import vectors { vec2 }
-import ./player { Player }
+import ./green { Number }
+import ./player { Player, Screen, cell_centers, keys_to_line_up, review_of }
+import ./rolling { Putt }
+
+fn expect_nothing_is_hidden(screen: Screen) {
+  for center in cell_centers() {
+    cell = screen.at(center)
+    expect cell.glyph == ' ' or cell.style.color != cell.style.background
+  }
+}
+
+test "nothing on the chart has the color of what's behind it" (number: Number, putt: Putt) {
+  var player = Player(number)
+  for keys in ["wwwwwwdd", keys_to_line_up(player.app, putt), " ", "", "\r"] {
+    player.session.advance(40ms)
+    _ = player.press(keys)
+    for palette in [ColorSupport.ansi16, :ansi256, :true_color] {
+      expect_nothing_is_hidden(player.screen_in(palette))
+    }
+  }
+}
+
+test "no two lines in the review's legend look alike" {
+  var player = review_of(4, Putt { aim: -14, strength: 168 })
+  palette = each(ColorSupport.no_color, :ansi16, :ansi256, :true_color)
+  samples = player.screen_in(palette).legend()
+  expect samples.size == 4 and samples.all(style => samples.count(other => other == style) == 1)
+}
 
 test "her footprints show on a terminal with 16 colors" {
   var player = Player(4)

@@ -80,6 +80,11 @@ pub fn Screen.panel(self) -> Text {
     .join("")
 }
 
+// Returns the style of each sample of a line beside the chart.
+pub fn Screen.legend(self) -> List<tui.Style> {
+  @rows.filter(row => row[panel_column].glyph == '⠒').map(row => row[panel_column].style)
+}
+
 // A foot is two columns wide and one row tall.
 pub fn Screen.at(self, point: Vector) -> Cell {
   row = (F64(ball_row) - point.y).round().to_int_clamped(1, 21)
