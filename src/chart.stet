@@ -6,7 +6,8 @@ import ./ground { Vector, far_edge, half_width, is_on_green, near_edge }
 pub const columns = 4 * half_width + 3
 pub const rows = far_edge - near_edge + 1
 
-const rough = Style { color: :rgb(44, 116, 56), background: :rgb(10, 48, 20), dim: true }
+// The background is nearly gray, or a terminal with 16 colors would round it to the grass's green.
+const rough = Style { color: :rgb(44, 116, 56), background: :rgb(24, 40, 28), dim: true }
 
 // A Braille character has two columns of four dots, so a dot is three inches square.
 const blank_braille: u32 = 0x2800

@@ -15,10 +15,14 @@ const cup = Style { color: :rgb(255, 255, 255), background: :rgb(0, 0, 0), bold:
 const flag = Style { color: :rgb(255, 80, 70), bold: true }
 const golfer = Style { color: :rgb(0, 0, 0), background: :rgb(255, 224, 102), bold: true }
 pub const aim_line = Style { color: :rgb(255, 224, 102) }
-const footprint = Style { color: :rgb(8, 40, 16) }
 const slope_arrow = Style { color: :rgb(215, 240, 190) }
-pub const contour = Style { color: :rgb(0, 24, 8), dim: true }
-pub const best_line = Style { color: :rgb(120, 230, 255), bold: true }
+
+// These are nearly gray, or a terminal with 16 colors would round them to the grass's green.
+const footprint = Style { color: :rgb(20, 32, 22) }
+pub const contour = Style { color: :rgb(8, 16, 8), dim: true }
+
+// It isn't bold, so that it differs from her own path on a terminal with no colors.
+pub const best_line = Style { color: :rgb(120, 230, 255) }
 
 // Reversed, so that it stands out on a terminal with no colors too.
 pub const bend = Style { color: :rgb(255, 150, 40), background: :rgb(0, 0, 0), reverse: true }
