@@ -12,6 +12,12 @@ test "the best putt would stop a little past the cup" (number: Number) {
   expect 0.0 < rest.y - F64(green.length) < 2.0
 }
 
+test "the best putt has a foot to spare on a fast downhill green too" {
+  green = Green.new(each(178, 6681, 40973, 76393, 4199655835165788380))
+  rest = rolling.resting_place(rolling.path_without_cup(green.ground, green.length, green.best))
+  expect 0.25 <= rest.y - F64(green.length) <= 1.75
+}
+
 test "the high side is the uphill side of the cup" (number: Number) {
   green = Green.new(number)
   cup = cup_at(green.length)
@@ -36,4 +42,10 @@ test "the first 300 greens have the cups and the best putts that they always had
     green => green.number * (green.length + 100 * green.best.aim + 10_000 * green.best.strength)
   )
   expect checksum == 74_344_063_866
+}
+
+test "the first 300 greens have the ground that they always had" {
+  greens = List.filled_by(300, index => Green.new(index + 1))
+  checksum = greens.sum(green => F64(green.number) * green.ground.height_at(cup_at(green.length)))
+  expect checksum == 273.69943120253595
 }
