@@ -32,7 +32,12 @@ pub type Green {
   claim @ground.is_gentle()
   claim roll(@ground, @length, @best).is_holed and is_on_steps(@best)
 
-  // That putt allows 10 to 48 inches of curve, toward the side of the cup that's uphill.
+  // If the cup weren't there, that putt would stop 3 to 21 inches past it.
+  claim 0.25
+    <= rolling.resting_place(rolling.path_without_cup(@ground, @length, @best)).y - F64(@length)
+    <= 1.75
+
+  // It allows 10 to 48 inches of curve, toward the side of the cup that's uphill.
   claim 10 <= @best.aim.abs() <= 48
   claim if @best.aim < 0 {
     @ground.fall_at(cup_at(@length)).x > 0.0
