@@ -20,7 +20,7 @@
 - She feels the tilt across and along the line, each to the nearest whole percent. A step is one foot, and one that would leave the green is refused and costs nothing.
 - The cup is 9 to 15 ft straight ahead. A green's number fixes its ground.
 - The aim moves by 2 in, up to 6 ft to either side of the cup. The strength is how far the ball would roll on level ground, and moves by 6 in, from 2 to 30 ft.
-- A green's best putt drops at a pace that would take it about a foot past. It needs 10 to 48 in of curve, toward the side of the cup that's uphill.
+- A green's best putt drops at a pace that would take it about a foot past, which is 3 to 21 in. It needs 10 to 48 in of curve, toward the side of the cup that's uphill.
 - A ball that's too fast runs over the cup without being turned, and the rough stops one that leaves the green.
 - A miss is high or low by the side on which it first draws level with the cup. Dead center counts as high.
 - A miss allowed too little or too much curve if it was aimed over 2 in from the best putt, whatever its pace. So a firm putt can miss high and still have allowed too little.

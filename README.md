@@ -33,7 +33,7 @@ Each proof is about the calls that return, so none says that a ball stops or tha
 - **Your habit** is judged on your first putts on your last 20 greens. You're told that you allow too little curve only if most of those were misses with less curve than the best putt. You're always told if there are at least five, and two in three missed with over two inches too little. The same goes for too much. Putting the verdict into words is only tested.
 
 ## What's checked at run time
-Each green is checked as it's made, and another layout is drawn if it fails. It has to be no steeper than 4.5% at any whole foot, and be holed by its best putt, with 10 to 48 inches of curve toward the uphill side of the cup. It's proved that no green gets by without meeting those. That one is always found is only tested.
+Each green is checked as it's made, and another layout is drawn if it fails. It has to be no steeper than 4.5% at any whole foot, and be holed by its best putt, with 10 to 48 inches of curve toward the uphill side of the cup and 3 to 21 inches to spare. It's proved that no green gets by without meeting those. That one is always found is only tested.
 
 ## What's only tested
 - That the slope, the roll and the heights agree. Tests compare the tilt and the ball's energy with the heights.

@@ -9,8 +9,10 @@ pub type Number = Int where it >= 1
 pub const aim_step = 2
 pub const strength_step = 6
 
-// The best putt would stop this many feet past the cup, if the cup weren't there.
+// The best putt would stop this many feet past the cup, if the cup weren't there. It can't be
+// exact, since a step of strength can be worth a foot downhill.
 const best_overrun = 1
+const overrun_tolerance = 0.75
 
 // A green has to curve enough to be worth reading, and to have a clear high side at its cup.
 const min_curve = 10
@@ -56,8 +58,10 @@ pub fn Green.new(number: Number) -> Green uses nothing {
   loop {
     ground = Ground.random(edit rng)
     length = rng.between(rolling.min_length, rolling.max_length)
-    best = propose_putt(ground, length) else continue
-    if is_fair(ground, length, best) { return Green { number, ground, length, best } }
+    proposed = propose_putt(ground, length) else continue
+    if not is_fair(ground, length, proposed) { continue }
+    best = settle_pace(ground, length, proposed) else continue
+    return Green { number, ground, length, best }
   }
 }
 
@@ -105,6 +109,32 @@ fn propose_putt(ground: Ground, length: Length) -> Putt? {
   }
 
   putt
+}
+
+// Downhill, the corrections can swing between too firm and too soft. So this returns a fair putt
+// with good pace, which is the proposed one or else one step from it.
+fn settle_pace(ground: Ground, length: Length, proposed: Putt) -> Putt? {
+  claim if result is some(settled) {
+    is_fair(ground, length, settled)
+      and has_good_pace(ground, length, settled)
+      and is_on_steps(settled) == is_on_steps(proposed)
+  }
+
+  for harder in [0, -1, 1] {
+    for right in [0, -1, 1] {
+      aim = Aim.of(proposed.aim + right * aim_step) else continue
+      strength = Strength.of(proposed.strength + harder * strength_step) else continue
+      putt = Putt { aim, strength }
+      if is_fair(ground, length, putt) and has_good_pace(ground, length, putt) { return putt }
+    }
+  }
+
+  none
+}
+
+fn has_good_pace(ground: Ground, length: Length, putt: Putt) -> Bool {
+  overrun = rolling.resting_place(rolling.path_without_cup(ground, length, putt)).y - F64(length)
+  F64(best_overrun) - overrun_tolerance <= overrun <= F64(best_overrun) + overrun_tolerance
 }
 
 // Converts feet to inches, rounded to a whole number of steps.

@@ -41,7 +41,7 @@ test "the first 300 greens have the cups and the best putts that they always had
   checksum = greens.sum(
     green => green.number * (green.length + 100 * green.best.aim + 10_000 * green.best.strength)
   )
-  expect checksum == 74_344_063_866
+  expect checksum == 74_333_383_866
 }
 
 test "the first 300 greens have the ground that they always had" {
