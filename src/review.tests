@@ -39,6 +39,16 @@ test "the review says where the ball finished" {
   expect review_of(4, Putt { aim, strength }).screen().panel().lines()[1] == words
 }
 
+test "a ball that curls back from level with the cup isn't said to be past it" {
+  expect review_of(130, Putt { aim: 70, strength: 192 }).screen().panel().lines()[..2]
+    == ["Missed low", "93 in right, and 1 in short."]
+}
+
+test "a ball that the rough catches before it's level with the cup is said to be there" {
+  expect review_of(585, Putt { aim: 72, strength: 222 }).screen().panel().lines()[..2]
+    == ["Short", "It ran wide, into the rough."]
+}
+
 // Green 4's best putt is 30 inches left, with a strength of 156.
 test "the advice compares her curve and her pace with the best putt's" {
   (aim, strength, advice) = each(
