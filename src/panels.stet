@@ -179,12 +179,21 @@ fn legend(sample: Str, style: Style, meaning: Str) {
 fn finish_words(green: Green, shot: Shot) -> Text {
   if shot.outcome is :holed { return "It's in the cup!" }
   rest = rolling.resting_place(shot.path)
-  beyond = length_words(max(whole_inches((rest.y - F64(green.length)).abs()), 1))
-  tick = rolling.tick_at_cup(shot.path, green.length) else return "It stopped {beyond} short."
+  is_in_rough = not ground.is_on_green(rest)
+  tick = rolling.tick_at_cup(shot.path, green.length) else {
+    if is_in_rough { return "It ran wide, into the rough." }
+    return "It stopped {beyond_words(rest.y - F64(green.length))}."
+  }
+
   wide = whole_inches(shot.path[tick].position.x)
   passing = if wide == 0 { "Over the cup" } else { sideways_words(wide) }
-  if not ground.is_on_green(rest) { return "{passing}, and into the rough." }
-  "{passing}, and {beyond} past."
+  if is_in_rough { return "{passing}, and into the rough." }
+  "{passing}, and {beyond_words(rest.y - F64(green.length))}."
+}
+
+// A ball that got level with the cup can still curl back and finish short of it.
+fn beyond_words(feet: F64) -> Text {
+  "{length_words(max(whole_inches(feet.abs()), 1))} {if feet < 0.0 { "short" } else { "past" }}"
 }
 
 fn bend_place(shot: Shot) -> Text {
