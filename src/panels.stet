@@ -118,6 +118,8 @@ pub fn reviewing(green: Green, stroll: Stroll, shot: Shot) {
 }
 
 pub fn record(record: Record) {
+  claim before habit.habit_in(judged) { judged == habit.latest_reads(record) }
+
   heading("Your record: {record.attempts.size.with_noun("putt", "putts")}")
   for pair in [[Outcome.holed, :missed_high], [Outcome.short, :missed_low]] {
     ui.row(

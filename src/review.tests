@@ -64,15 +64,20 @@ test "the advice compares her curve and her pace with the best putt's" {
   expect review_of(4, Putt { aim, strength }).screen().panel().lines()[5] == advice
 }
 
-// Each putt is on a new green that needed 20 inches. Returns the record's panel as one line.
+// Returns the words beside the chart as one line.
+fn panel_for(record: Record) -> Text {
+  var player = Player { app: App(99, record), session: ui.Session.new((80, 24)) }
+  player.screen().panel().words().list().join(" ")
+}
+
+// Each putt is on a new green that needed 20 inches.
 fn record_shown(putts: [(Outcome, rolling.Aim)]) -> Text {
   var record = Record()
   for index, (outcome, allowed) in putts {
     record.add("{index}", Attempt { green: index + 1, outcome, allowed, needed: 20 })
   }
 
-  var player = Player { app: App(99, record), session: ui.Session.new((80, 24)) }
-  player.screen().panel().words().list().join(" ")
+  panel_for(record)
 }
 
 test "the record shows each count under its own name, and a mark for each read" {
@@ -99,6 +104,25 @@ test "a habit is told with the number of greens that showed it" {
   shown =
     record_shown(List.filled_by(7, index => (Outcome.short, if index < 4 { allowed } else { 20 })))
   expect shown.ends_with("Habit: {words} on 4 of your last 7 greens.")
+}
+
+test "the habit that's shown goes by her last 20 greens, and not by her second tries" {
+  var record = Record()
+  for green in 1..=25 {
+    first = Attempt {
+      green,
+      outcome: :short,
+      allowed: if green > 14 { 10 } else { 20 },
+      needed: 20,
+    }
+
+    record.add("first {green}", first)
+    record.add("second {green}", Attempt { ..first, outcome: :holed, allowed: 20 })
+  }
+
+  expect panel_for(record).ends_with(
+    "●".repeat(9) + "▼".repeat(11) + " Habit: too little curve (▼) on 11 of your last 20 greens."
+  )
 }
 
 test "she stood on the marked stretch if any of her stroll was within a foot of it" {

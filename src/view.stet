@@ -79,6 +79,7 @@ pub proof fn picture_hides_the_ground(one: App, other: App) {
 fn panel(app: App) {
   claim before panels.walking(stroll) { stroll == app.stroll }
   claim before panels.aiming(putt) { putt == app.putt }
+  claim before panels.record(record) { identical(record, app.record) }
   claim before panels.reviewing(green, stroll, shot) {
     identical(app.stage, :reviewing(shot)) and identical(green, app.green) and stroll == app.stroll
   }
