@@ -122,7 +122,9 @@ pub fn App.strike(edit self, id: Str) {
       and attempt.needed == @green.allowance(@green.best)
   }
 
-  // Her earlier putts stay as they were.
+  // Her earlier putts stay as they were, and ahead of this one.
+  claim @record.attempts.keys().first_items((old @record).attempts.size)
+    == (old @record).attempts.keys()
   claim every other: Text {
     other == id or @record.attempts.get(other) == (old @record).attempts.get(other)
   }

@@ -51,7 +51,7 @@ pub fn Record.add(edit self, id: Str, attempt: Attempt) {
   claim if (old @attempts).has(id) {
     identical(self, old self)
   } else {
-    @attempts.get(id) == attempt and @attempts.size == (old @attempts).size + 1
+    @attempts.get(id) == attempt and @attempts.keys() == (old @attempts).keys() + [id]
   }
 
   claim every outcome: Outcome {
@@ -71,6 +71,9 @@ pub fn Record.add_all(edit self, other: Record) {
   claim every id: Text {
     @attempts.get(id) == ((old @attempts).get(id) else other.attempts.get(id))
   }
+
+  // The new ones come after those that it had, which keep their order.
+  claim @attempts.keys().first_items((old @attempts).size) == (old @attempts).keys()
 
   for id, attempt in other.attempts { @add(id, attempt) }
 }

@@ -18,13 +18,13 @@ pub fn usual_path() -> Path {
 pub fn merge(path: Path, record: Record, wait: Duration) -> Record {
   var merged = Record.new()
   io.update(path, wait: wait, f: contents => {
-    // What's written keeps all that the file held, and adds just the attempts that it lacked.
+    // What's written keeps all that the file held, in order, and then just the attempts it lacked.
     claim if succeeds {
       json.spells(result[..result.size - 1], merged)
         and if record_in(contents) returns saved {
           every id: Text {
             merged.attempts.get(id) == (saved.attempts.get(id) else record.attempts.get(id))
-          }
+          } and merged.attempts.keys().first_items(saved.attempts.size) == saved.attempts.keys()
         }
     }
 
