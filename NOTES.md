@@ -1,10 +1,12 @@
 # Notes
 
 ## Open questions
+- **Is "too little curve" judged at the best putt's pace, or at her own?** Taken as the best putt's. A firm putt needs less curve, so a golfer who hits too hard can miss high on five greens in a row and be told that she habitually allows too little. The alternative is to judge each aim against the one that suits the strength she chose.
+- **Should quitting before a putt give her a fresh stroll?** Taken as yes, since only putts are saved. So by starting again, or opening a second window, she can walk a green as often as she likes, and her putt still counts as a first read. The alternative is to save her steps.
 - **Does "only the rough tilt under the player's feet" allow a trail of earlier readings?** Taken as no. Her footprints stay on the green, but she has to remember what she felt there.
 - **What is "the stretch that bent the ball most"?** Taken as the three feet of its path whose turn moved it farthest off its line by the time it reached the cup. Going by the angle alone would nearly always mark its last dying feet.
-- **Is a putt that is both short and wide "short"?** Taken as yes: a ball that never gets level with the cup is short, on whichever side it stops.
-- **Is a wide miss high if the ground falls away again out there?** Taken as yes: the high side is the one that's uphill at the cup itself. So a ball that passes two feet or so wide, beyond a crest, can be called high though it's lower than the cup.
+- **Is a putt that is both short and wide "short"?** Taken as yes: a ball that never gets level with the cup is short, on whichever side it stops. The review gives only the distance along the line, so "It stopped 1 in short" can be a ball that's 3 ft wide.
+- **Is a wide miss high if the ground falls away again out there?** Taken as yes: the high side is the one that's uphill at the cup itself. So a ball that passes a foot or more wide, beyond a crest, can be called high though it's lower than the cup, and the same goes for low beyond a hollow.
 - **Does her record outlast a sitting?** Taken as yes, since a habit takes many putts to show.
 
 ## Rules that must always hold
@@ -26,7 +28,7 @@
 - A miss allowed too little or too much curve if it was aimed over 2 in from the best putt, whatever its pace. So a firm putt can miss high and still have allowed too little.
 - A habit is judged on her first putt on each of her last 20 greens, once she has played 5. It has to show on more than half of them, and twice as often as its opposite.
 - Putts from several windows are in the order that they were saved. A window takes in the others' putts whenever it saves one of its own.
-- Trying a green again gives a fresh stroll, and counts in the record but not toward a habit. She can't move on from a green without putting.
-- The review says that she stood on the marked stretch if she was ever within a foot of it.
+- Trying a green again gives a fresh stroll, and counts in the record but not toward a habit. She can't move on from a green without putting, and then goes to the lowest number that has no putt in this window's record.
+- The review says that she stood on the marked stretch if she was ever within a foot of it, even just by starting at the ball.
 - If a save fails, she's warned and can play on. It's tried again at the next putt and at the end, and the program exits with 1 if that last try fails.
 - If the record's file is damaged or can't be created, the program says so, changes nothing and doesn't start.

@@ -6,7 +6,7 @@ A practice green in your terminal. Walk around a putt and feel the slope underfo
     tmp/main                                  # starts on the first green that you haven't played
     tmp/main --green 45 --record guest.json   # a green of your choice, and a separate record
 
-It needs a terminal of at least 80 by 24, with a font that has Braille dots.
+It needs a terminal of at least 80 by 24, with a font that has Braille dots. The review's shading needs 256 colors or more.
 
 | Stage | Keys |
 |-|-|
@@ -24,13 +24,13 @@ Each proof is about the calls that return, so none says that a ball stops or tha
 
 - **Same ground.** The tilt that you feel is taken from the green you're on, where you stand. The ball that you watch and review is the putt that you lined up, rolled on that green. Every height and slope that the review looks up is that green's. Working out a slope and drawing it are only tested.
 - **Same putt, same path.** Your green is always the one that its number stands for, and only moving on changes it. The compiler checks that a green depends on nothing but its number, and a roll on nothing but the ground, the cup, the aim and the strength.
-- **Counted once.** A strike adds exactly one attempt to the record, with that green's number, your aim and the outcome of the ball that then rolls. That relies on its random id being new. Only a strike ends your stroll and your aiming, the four counts add up to the number of putts, and walking, aiming, watching again and moving on leave the record alone.
-- **Saving.** What a save writes keeps every attempt that it read from the file, and adds just those that the file lacked. No other code uses files, except to make the record's folder. A window that takes in other windows' putts keeps its own, and follows the file's order. That a save happens, and reaches the disk, is only tested.
+- **Counted once.** A strike adds exactly one attempt to the end of the record, with that green's number, your aim and the outcome of the ball that then rolls. That relies on its random id being new. Only a strike ends your stroll and your aiming, the four counts add up to the number of putts, and walking, aiming, watching again and moving on leave the record alone.
+- **Saving.** What a save writes keeps every attempt that it read from the file, in order, and adds just those that the file lacked. No other code uses files, except to make the record's folder. A window that takes in other windows' putts keeps its own, and follows the file's order. That a save happens, and reaches the disk, is only tested.
 - **No peeking.** Before the putt, the picture of the green depends only on the cup's distance, your stroll, the tilt where you stand and the putt that you've lined up, which on a new green starts out straight and set by the distance alone. Nothing on the screen looks up a height or a slope until the review. That the words give nothing else away is only tested.
-- **A limited stroll.** You get 20 steps before a putt. Each moves you one foot, and nothing else spends one or gives one back. A step that you have left is refused only at the green's edge, whose shape is only tested.
+- **A limited stroll.** You get 20 steps before a putt. Each moves you one foot, and nothing else in that sitting spends one or gives one back. A stroll isn't saved, so starting the program again gives you a new one. A step that you have left is refused only at the green's edge, whose shape is only tested.
 - **Choosing the best putt.** Your putt and the best one keep to the same steps of aim and strength, and each move changes yours by one step, up to its limits.
 - **An honest review.** A putt is holed just when its roll drops, and short just when it neither drops nor gets level with the cup. Any other is low just when it first draws level on the side that the ground at the cup falls to, and otherwise high. Curve is counted toward the uphill side.
-- **Your habit** is judged on your first putts on your last 20 greens. You're told that you allow too little curve only if most of those were misses with less curve than the best putt. You're always told if there are at least five, and two in three missed with over two inches too little. The same goes for too much. Putting the verdict into words is only tested.
+- **Your habit** is judged on your first putts on your last 20 greens. You're told that you allow too little curve only if most of those were misses with less curve than the best putt. You're always told if there are at least five, and two in three missed with over two inches too little. The same goes for too much. Your pace isn't taken into account, so a firm putt that misses high can still count as too little curve. Putting the verdict into words is only tested.
 
 ## What's checked at run time
 Each green is checked as it's made, and another layout is drawn if it fails. It has to be no steeper than 4.5% at any whole foot, and be holed by its best putt, with 10 to 48 inches of curve toward the uphill side of the cup and 3 to 21 inches to spare. It's proved that no green gets by without meeting those. That one is always found is only tested.
@@ -38,6 +38,7 @@ Each green is checked as it's made, and another layout is drawn if it fails. It 
 ## What's only tested
 - That the slope, the roll and the heights agree. Tests compare the tilt and the ball's energy with the heights.
 - That the screen shows the ground truly. Tests read the words, the soles, the arrows, the contours, the shading and the paths off the screen, on generated greens, and compare them with that green's heights and rolls. The words and the soles are tried on every tilt up to 5% each way.
+- That nothing on the chart vanishes into its background with 16 or 256 colors, and that the review's lines can be told apart even with none.
 - That greens are gentle between the whole feet too, that every ball stops, and when a ball drops.
 - That a green and a putt stay the same from one version to the next.
 - Finding the stretch that bent the ball most.
