@@ -6,7 +6,7 @@
 - **Does "only the rough tilt under the player's feet" allow a trail of earlier readings?** Taken as no. Her footprints stay on the green, but she has to remember what she felt there.
 - **What is "the stretch that bent the ball most"?** Taken as the three feet of its path whose turn moved it farthest off its line by the time it reached the cup. Going by the angle alone would nearly always mark its last dying feet.
 - **Is a putt that is both short and wide "short"?** Taken as yes: a ball that never gets level with the cup is short, on whichever side it stops. The review gives only the distance along the line, so "It stopped 1 in short" can be a ball that's 3 ft wide.
-- **Is a wide miss high if the ground falls away again out there?** Taken as yes: the high side is the one that's uphill at the cup itself. So a ball that passes a foot or more wide, beyond a crest, can be called high though it's lower than the cup, and the same goes for low beyond a hollow.
+- **Is a miss high if the ground falls away again out there?** Taken as yes: the high side is the one that's uphill at the cup itself. So a ball that passes beyond a crest can be called high though it's lower than the cup, and the same goes for low beyond a hollow. That usually takes a miss of two feet or so, but on about one green in a thousand it takes under a foot.
 - **Does her record outlast a sitting?** Taken as yes, since a habit takes many putts to show.
 
 ## Rules that must always hold

@@ -22,14 +22,30 @@ test "a firmer putt can drop with less curve" {
   expect shot_off_best(green, -8, 12).outcome == :holed
 }
 
-test "a near miss is high just if it passes uphill of the cup" (number: Number, is_higher: Bool) {
+// Returns how much higher than the cup the ground is, so many feet to its right.
+fn rise_beside_cup(green: Green, right: F64) -> F64 {
+  cup = rolling.cup_at(green.length)
+  green.ground.height_at(cup + vec2(right, 0.0)) - green.ground.height_at(cup)
+}
+
+test "a near miss is high just if it passes the cup's uphill side" (
+  number: Number,
+  is_higher: Bool,
+) {
   green = Green(number)
   shot = shot_off_best(green, if is_higher { 6 } else { -6 }, 6)
   if shot.outcome is :holed { return }
   passing = shot.path.first_where(ball => ball.position.y >= F64(green.length)) else return
-  rise = green.ground.height_at(vec2(passing.position.x, F64(green.length)))
-    - green.ground.height_at(rolling.cup_at(green.length))
+  rise = rise_beside_cup(green, passing.position.x.clamp(-0.1, 0.1))
   expect shot.outcome == if rise > 0.0 { :missed_high } else { :missed_low }
+}
+
+test "a miss on the cup's uphill side is high even beyond a crest" {
+  green = Green(each(1635, 8986556075406728025))
+  shot = shot_off_best(green, 6, 6)
+  passing = shot.path.first_where(ball => ball.position.y >= F64(green.length)) else panic("short")
+  expect 0.5 < passing.position.x < 1.0 and shot.outcome == :missed_high
+  expect rise_beside_cup(green, 0.1) > 0.0 > rise_beside_cup(green, passing.position.x)
 }
 
 test "a ball that stops wide of the cup without reaching it is short" {
