@@ -2,12 +2,6 @@
 
 ## Open questions
 - **Is "too little curve" judged at the best putt's pace, or at her own?** Taken as the best putt's. A firm putt needs less curve, so a golfer who hits too hard can miss high on five greens in a row and be told that she habitually allows too little. The alternative is to judge each aim against the one that suits the strength she chose.
-- **Should quitting before a putt give her a fresh stroll?** Taken as yes, since only putts are saved. So by starting again, or opening a second window, she can walk a green as often as she likes, and her putt still counts as a first read. The alternative is to save her steps.
-- **Does "only the rough tilt under the player's feet" allow a trail of earlier readings?** Taken as no. Her footprints stay on the green, but she has to remember what she felt there.
-- **What is "the stretch that bent the ball most"?** Taken as the three feet of its path whose turn moved it farthest off its line by the time it reached the cup. Going by the angle alone would nearly always mark its last dying feet.
-- **Is a putt that is both short and wide "short"?** Taken as yes: a ball that never gets level with the cup is short, on whichever side it stops. The review gives only the distance along the line, so "It stopped 1 in short" can be a ball that's 3 ft wide.
-- **Is a miss high if the ground falls away again out there?** Taken as yes: the high side is the one that's uphill at the cup itself. So a ball that passes beyond a crest can be called high though it's lower than the cup, and the same goes for low beyond a hollow. That usually takes a miss of two feet or so, but on about one green in a thousand it takes under a foot.
-- **Does her record outlast a sitting?** Taken as yes, since a habit takes many putts to show.
 
 ## Rules that must always hold
 1. **Same ground.** The tilt I feel, the roll of my ball and the contours in the review all come from the same ground.
@@ -20,15 +14,21 @@
 
 ## Other rules
 - She feels the tilt across and along the line, each to the nearest whole percent. A step is one foot, and one that would leave the green is refused and costs nothing.
+- There's no trail of earlier readings. Her footprints stay on the green, but she has to remember what she felt there.
+- Quitting before a putt gives her a fresh stroll, since only putts are saved. So does opening a second window, and her putt still counts as a first read.
 - The cup is 9 to 15 ft straight ahead. A green's number fixes its ground.
 - The aim moves by 2 in, up to 6 ft to either side of the cup. The strength is how far the ball would roll on level ground, and moves by 6 in, from 2 to 30 ft.
 - A green's best putt drops at a pace that would take it about a foot past, which is 3 to 21 in. It needs 10 to 48 in of curve, toward the side of the cup that's uphill.
 - A ball that's too fast runs over the cup without being turned, and the rough stops one that leaves the green.
-- A miss is high or low by the side on which it first draws level with the cup. Dead center counts as high.
+- A ball that never gets level with the cup is short, however wide it stops.
+- Any other miss is high or low by the side on which it first draws level with the cup. Dead center counts as high.
+- The high side is the one that's uphill at the cup itself. So a ball that passes beyond a crest can be high though it's lower than the cup, and the same goes for low beyond a hollow.
 - A miss allowed too little or too much curve if it was aimed over 2 in from the best putt, whatever its pace. So a firm putt can miss high and still have allowed too little.
 - A habit is judged on her first putt on each of her last 20 greens, once she has played 5. It has to show on more than half of them, and twice as often as its opposite.
+- Her record outlasts a sitting.
 - Putts from several windows are in the order that they were saved. A window takes in the others' putts whenever it saves one of its own.
 - Trying a green again gives a fresh stroll, and counts in the record but not toward a habit. She can't move on from a green without putting, and then goes to the lowest number that has no putt in this window's record.
+- The stretch that bent the ball most is the three feet of its path whose turn moved it farthest off its line by the time it reached the cup.
 - The review says that she stood on the marked stretch if she was ever within a foot of it, even just by starting at the ball.
 - If a save fails, she's warned and can play on. It's tried again at the next putt and at the end, and the program exits with 1 if that last try fails.
 - If the record's file is damaged or can't be created, the program says so, changes nothing and doesn't start.
