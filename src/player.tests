@@ -59,7 +59,7 @@ pub fn Player.screen_in(edit self, palette: ColorSupport) -> Screen {
   Screen.of(terminal.frame(0))
 }
 
-fn Screen.of(frame: tui.Frame) -> Screen {
+pub fn Screen.of(frame: tui.Frame) -> Screen {
   rows = frame.runs().map(runs => {
     var cells = List<Cell>()
     for run in runs {
@@ -78,6 +78,15 @@ pub fn Screen.panel(self) -> Text {
   @rows[1..22]
     .map(row => row[panel_column..].map(cell => "{cell.glyph}").join("").trim_end() + "\n")
     .join("")
+}
+
+// Returns the words beside the chart as one line.
+pub fn Screen.panel_words(self) -> Text { @panel().words().list().join(" ") }
+
+// Returns the record's row of marks.
+pub fn Screen.marks(self) -> Text {
+  @panel().lines().first_where(line => ["▼", "●", "▲"].any(mark => line.starts_with(mark)))
+    else panic("there are no marks")
 }
 
 // Returns the style of each sample of a line beside the chart.

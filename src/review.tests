@@ -3,7 +3,7 @@ import vectors { vec2 }
 import extra/term_ui as ui
 import ./app { App }
 import ./green { Green, Number }
-import ./player { Player, review_of }
+import ./player { Player, keys_to_line_up, review_of }
 import ./record { Attempt, Record }
 import ./rolling { Putt }
 import ./shot { Outcome, Shot }
@@ -64,10 +64,55 @@ test "the advice compares her curve and her pace with the best putt's" {
   expect review_of(4, Putt { aim, strength }).screen().panel().lines()[5] == advice
 }
 
-// Returns the words beside the chart as one line.
+// What a review says of a putt, and the record's row of marks.
+data Verdict { outcome: Text, finish: Text, advice: Text, marks: Text }
+
+fn Player.verdict(edit self) -> Verdict {
+  screen = @screen()
+  lines = screen.panel().lines()
+  Verdict { outcome: lines[0], finish: lines[1], advice: lines[5], marks: screen.marks() }
+}
+
+test "five firm putts that miss high aren't a habit of too little curve" {
+  var player = Player(1)
+  for (aim, strength) in [(6, 228), (14, 240), (14, 204), (-24, 192), (12, 210)] {
+    _ = player.press("n")
+    _ = player.press(keys_to_line_up(player.app, Putt { aim, strength }) + " \r")
+    verdict = player.verdict()
+    expect verdict.outcome == "Missed high" and verdict.advice == "Good line, too firm."
+  }
+
+  expect player.screen()
+    .panel_words()
+    .ends_with(
+      "Your record: 5 putts Holed 0 Missed high 5 Short 0 Missed low 0 ●●●●● "
+        + "No habit: too little curve (▼) on 0 of 5, too much (▲) on 0."
+    )
+}
+
+// The best putts on greens 1, 2 and 4 are aimed 10 inches right, 18 right and 30 left.
+test "a miss is blamed on her read only if her aim and her ball are both over 2 inches out" {
+  (number, aim, strength, outcome, finish, advice, marks) = each(
+    (2, 14, 198, "Missed low", "2 in left, and 1 ft 7 in past.", "Very nearly.", "●"),
+    (1, 6, 168, "Missed low", "3 in left, and 11 in past.", "Too little curve, good pace.", "▼"),
+    (
+      4,
+      -34,
+      156,
+      "Missed high",
+      "4 in left, and 1 ft 1 in past.",
+      "Too much curve, good pace.",
+      "▲",
+    ),
+    (2, 18, 228, "Missed high", "6 in right, and 3 ft 7 in past.", "Good line, too firm.", "●"),
+  )
+  var player = review_of(number, Putt { aim, strength })
+  expect player.verdict() == Verdict { outcome, finish, advice, marks }
+}
+
 fn panel_for(record: Record) -> Text {
   var player = Player { app: App(99, record), session: ui.Session.new((80, 24)) }
-  player.screen().panel().words().list().join(" ")
+  player.screen().panel_words()
 }
 
 // Each putt is on a new green that needed 20 inches.

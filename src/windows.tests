@@ -1,8 +1,9 @@
 // These tests run copies of the real main on a simulated machine, whose disk can fail.
 import json
 import extra/tui
-import server/scenarios { HostProcess, main_host, read_file, start_command, wait }
+import server/scenarios { HostProcess, main_host, read_file, start_command, wait, write_file }
 import ./main
+import ./player { Screen }
 import ./record { Record }
 
 fn open_window(green: Int) -> HostProcess {
@@ -11,11 +12,17 @@ fn open_window(green: Int) -> HostProcess {
   window
 }
 
-fn screen_of(window: HostProcess) -> Text {
+fn frame_of(window: HostProcess) -> tui.Frame {
   var pane = tui.Pane.new(80, 24, 0)
   _ = pane.push(window.terminal_output().bytes)
-  pane.frame(0).text()
+  pane.frame(0)
 }
+
+fn screen_of(window: HostProcess) -> Text { frame_of(window).text() }
+
+fn panel_of(window: HostProcess) -> Text { Screen.of(frame_of(window)).panel_words() }
+
+fn marks_on(window: HostProcess) -> Text { Screen.of(frame_of(window)).marks() }
 
 // Counts the attempts on each of greens 1 to 3.
 fn putts_by_green() -> List<Int> {
@@ -68,6 +75,45 @@ test "a green that she has seen in one window isn't a fresh read in another" wit
     expect screen_of(second).contains("It's in the cup!")
     expect screen_of(second).contains("Your record: 2 putts")
     expect screen_of(second).contains("▼")
+  })
+}
+
+test "a miss by 2 inches is still a good read in her next sitting" with scenarios {
+  scenarios.run(main.main, autostart: false, () => {
+    first = open_window(2)
+    first.type_text("\rdddddddwww \r")
+    wait(1s)
+    expect screen_of(first).contains("You   14 in right, 16 ft 6 in")
+    expect screen_of(first).contains("2 in left, and") and marks_on(first) == "●"
+    first.type_text("q")
+    expect first.wait_for_exit(10s) == 0 and marks_on(open_window(3)) == "●"
+  })
+}
+
+test "a record that doesn't say how wide her misses were takes them to be wide" with scenarios {
+  scenarios.run(main.main, autostart: false, () => {
+    old_putts = [
+      `"a":{"green":11,"outcome":"missed_high","allowed":10,"needed":18}`,
+      `"b":{"green":12,"outcome":"missed_low","allowed":10,"needed":18}`,
+      `"c":{"green":13,"outcome":"short","allowed":10,"needed":18}`,
+      `"d":{"green":14,"outcome":"missed_low","allowed":24,"needed":18}`,
+      `"e":{"green":15,"outcome":"missed_high","allowed":24,"needed":18}`,
+    ]
+
+    opening = `{"attempts":{` + old_putts.join(",")
+    write_file("putts.json", opening + "}}\n")
+    first = open_window(1)
+    first.type_text("\rdddss \r")
+    wait(1s)
+    expect screen_of(first).contains("You   6 in right, 14 ft")
+    for window in [first, open_window(2)] {
+      expect panel_of(window).ends_with(
+        "Your record: 6 putts Holed 0 Missed high 2 Short 1 Missed low 3 ●▼▼●▲▼ "
+          + "No habit: too little curve (▼) on 3 of 6, too much (▲) on 1."
+      )
+    }
+
+    expect read_file("putts.json") is some(saved) and saved.starts_with(opening + ",")
   })
 }
 
