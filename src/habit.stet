@@ -18,6 +18,10 @@ pub fn reading(attempt: Attempt) -> Reading {
   claim (result is :too_much)
     == (attempt.outcome is not :holed and attempt.allowed - attempt.needed > 2)
 
+  // She's never sent farther the way that she missed.
+  claim if attempt.outcome is :missed_high { result is not :too_little }
+  claim if attempt.outcome is :missed_low { result is not :too_much }
+
   error = attempt.allowed - attempt.needed
   if attempt.outcome is :holed or error.abs() <= aim_tolerance { return :about_right }
   if error < 0 { :too_little } else { :too_much }
@@ -55,9 +59,10 @@ pub type Habit = too_early | under_reads | over_reads | balanced
 pub fn habit_in(reads: [Attempt]) -> Habit {
   claim (result is :too_early) == (reads.size < 5)
 
-  // She's never accused of a habit that most of her reads don't show.
+  // She's never accused of a habit that most of her reads don't show, and a high miss doesn't
+  // show too little curve.
   claim if result is :under_reads {
-    2 * reads.count(putt => putt.outcome is not :holed and putt.allowed < putt.needed) > reads.size
+    2 * reads.count(putt => putt.outcome is :missed_low | :short and putt.allowed < putt.needed) > reads.size
   }
 
   // And it isn't kept from her if two reads in three show it.
@@ -67,7 +72,7 @@ pub fn habit_in(reads: [Attempt]) -> Habit {
 
   // The same goes for too much curve.
   claim if result is :over_reads {
-    2 * reads.count(putt => putt.outcome is not :holed and putt.allowed > putt.needed) > reads.size
+    2 * reads.count(putt => putt.outcome is :missed_high | :short and putt.allowed > putt.needed) > reads.size
   }
 
   claim if reads.size >= 5 and 3 * count_of(reads, :too_much) >= 2 * reads.size {

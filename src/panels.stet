@@ -154,6 +154,10 @@ fn habit_words(reads: [Attempt]) -> Text {
 // The curve and the pace are each compared with the best putt's. A firm putt takes less curve, so
 // it can miss high though she allowed too little.
 fn advice(green: Green, shot: Shot) -> Text {
+  // The words never send her farther the way that she missed.
+  claim if shot.outcome is :missed_high { not result.starts_with("Too little curve") }
+  claim if shot.outcome is :missed_low { not result.starts_with("Too much curve") }
+
   if shot.outcome is :holed { return "Well read." }
   reading = habit.reading(Attempt.new(green, shot))
   extra = shot.putt.strength - green.best.strength

@@ -1,3 +1,4 @@
+import json
 import ./green { Number }
 import ./rolling { Aim }
 
@@ -26,6 +27,45 @@ test "the words say where any miss came to rest" (number: Number, any_aim: Aim) 
 
       (said, beyond) = (F64(inches_beyond(words)), (rest.y - F64(green.length)) * 12.0)
       expect (said < 0.0) == (beyond < 0.0) and (said - beyond).abs() <= 1.0
+    }
+  }
+}
+
+// Works out a putt's mark from what its review shows: the outcome, both aims and how wide it
+// passed.
+fn mark_by_review(green: Green, shot: Shot) -> Str {
+  more_curve = (shot.putt.aim - green.best.aim) * green.best.aim.sign()
+  passed_by = finish_words(green, shot).cut(' ').0.to_int() else 0  // or it went "Over the cup"
+  match shot.outcome {
+    :short if more_curve < -2 => "▼"
+    :short if more_curve > 2 => "▲"
+    :missed_low if more_curve < -2 and passed_by >= 3 => "▼"
+    :missed_high if more_curve > 2 and passed_by >= 3 => "▲"
+    else => "●"
+  }
+}
+
+table mark_in(advice: Str) -> Str {
+  "Too little curve" => "▼"
+  "Too much curve"   => "▲"
+  "Good line" or "Very nearly." or "Well read." => "●"
+  else               => "?"
+}
+
+test "any putt's advice and its saved mark agree with what its review shows" (
+  number: Number,
+  any_aim: Aim,
+) {
+  green = Green(number)
+  for aim in List.filled_by(9, step => green.best.aim + 2 * step - 8) + [any_aim] {
+    for harder in [-24, -12, -6, 0, 6, 12, 24, 60] {
+      shot = Shot(green, Putt { aim, strength: green.best.strength + harder })
+      var played = Record()
+      played.add("a", Attempt(green, shot))
+      saved = json.decode_saved<Record>(json.encode(played)).attempts["a"]
+      mark = mark_by_review(green, shot)
+      expect mark_in(advice(green, shot).cut(',').0) == mark
+      expect reading_mark(habit.reading(saved)).text == mark
     }
   }
 }
