@@ -116,6 +116,7 @@ pub fn App.strike(edit self, id: Str) {
   claim if old @stage is :aiming and not (old @record).attempts.has(id) {
     @stage is :rolling(shot, _)
       and @record.attempts.get(id) is some(attempt)
+      and attempt == Attempt.new(@green, shot)
       and attempt.green == @green.number
       and attempt.outcome == shot.outcome
       and attempt.allowed == @green.allowance(@putt)

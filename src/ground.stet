@@ -10,6 +10,10 @@ pub type Vector = Vec2<F64>
 
 pub const inches_per_foot = 12.0
 
+pub fn whole_inches(feet: F64) -> Int {
+  (feet * inches_per_foot).round().to_int() else panic("the ball stays near the green")
+}
+
 // The green is a rectangle with rounded corners, and these are the outermost whole feet on it.
 pub const half_width = 10
 pub const near_edge = -2

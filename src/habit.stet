@@ -62,7 +62,8 @@ pub fn habit_in(reads: [Attempt]) -> Habit {
   // She's never accused of a habit that most of her reads don't show, and a high miss doesn't
   // show too little curve.
   claim if result is :under_reads {
-    2 * reads.count(putt => putt.outcome is :missed_low | :short and putt.allowed < putt.needed) > reads.size
+    2 * reads.count(putt => putt.outcome is :missed_low | :short and putt.allowed < putt.needed)
+      > reads.size
   }
 
   // And it isn't kept from her if two reads in three show it.
@@ -72,7 +73,8 @@ pub fn habit_in(reads: [Attempt]) -> Habit {
 
   // The same goes for too much curve.
   claim if result is :over_reads {
-    2 * reads.count(putt => putt.outcome is :missed_high | :short and putt.allowed > putt.needed) > reads.size
+    2 * reads.count(putt => putt.outcome is :missed_high | :short and putt.allowed > putt.needed)
+      > reads.size
   }
 
   claim if reads.size >= 5 and 3 * count_of(reads, :too_much) >= 2 * reads.size {

@@ -2,7 +2,7 @@
 import extra/term_ui as ui
 import extra/tui { Run, Style }
 import ./green { Green }
-import ./ground { inches_per_foot }
+import ./ground { whole_inches }
 import ./habit { Reading }
 import ./pictures
 import ./record { Attempt, Record }
@@ -186,12 +186,11 @@ fn finish_words(green: Green, shot: Shot) -> Text {
   if shot.outcome is :holed { return "It's in the cup!" }
   rest = rolling.resting_place(shot.path)
   is_in_rough = not ground.is_on_green(rest)
-  tick = rolling.tick_at_cup(shot.path, green.length) else {
+  wide = shot.passed_at else {
     if is_in_rough { return "It ran wide, into the rough." }
     return "It stopped {beyond_words(rest.y - F64(green.length))}."
   }
 
-  wide = whole_inches(shot.path[tick].position.x)
   passing = if wide == 0 { "Over the cup" } else { sideways_words(wide) }
   if is_in_rough { return "{passing}, and into the rough." }
   "{passing}, and {beyond_words(rest.y - F64(green.length))}."
@@ -213,10 +212,6 @@ fn bend_words(stroll: Stroll, shot: Shot) -> Text {
   has_felt = (stroll.footprints + [stroll.feet]).any(spot => shot.is_at_bend(spot.point()))
   "That took the ball {effect}.\n"
     + if has_felt { "You stood there. Well chosen." } else { "That was the place to stand." }
-}
-
-fn whole_inches(feet: F64) -> Int {
-  (feet * inches_per_foot).round().to_int() else panic("the ball stays near the green")
 }
 
 fn putt_words(putt: Putt) -> Text { "{sideways_words(putt.aim)}, {length_words(putt.strength)}" }

@@ -5,8 +5,9 @@ import ./rolling { Aim }
 import ./shot { Outcome, Shot }
 
 // `allowed` is how many inches she aimed toward the high side, and `needed` is the same for the
-// green's best putt.
-pub data Attempt { green: Number, outcome: Outcome, allowed: Aim, needed: Aim }
+// green's best putt. `wide` is how many whole inches from the cup a high or low miss passed, which
+// older records don't say.
+pub data Attempt { green: Number, outcome: Outcome, allowed: Aim, needed: Aim, wide: Size? = none }
 
 pub fn Attempt.new(green: Green, shot: Shot) -> Attempt {
   claim result.green == green.number and result.outcome == shot.outcome
@@ -14,12 +15,14 @@ pub fn Attempt.new(green: Green, shot: Shot) -> Attempt {
   // Curve is counted toward the side of the cup that's uphill.
   spec uphill = if green.ground.fall_at(rolling.cup_at(green.length)).x > 0.0 { -1 } else { 1 }
   claim result.allowed == shot.putt.aim * uphill and result.needed == green.best.aim * uphill
+  claim result.wide == if shot.passed_at is some(right) { some(right.abs()) } else { none }
 
   Attempt {
     green: green.number,
     outcome: shot.outcome,
     allowed: green.allowance(shot.putt),
     needed: green.allowance(green.best),
+    wide: shot.passed_at.map(right => right.abs()),
   }
 }
 

@@ -25,3 +25,10 @@ test "curve is measured toward the high side, whichever side that is" {
   expect Attempt(from_left, Shot(from_left, putt))
     == Attempt { green: 4, outcome: :short, allowed: -6, needed: 30 }
 }
+
+test "a miss keeps how wide it passed, on either side, and no other putt has a width" {
+  (number, aim, strength, wide) =
+    each((1, 6, 168, some(3)), (2, 18, 228, some(6)), (1, 10, 168, none), (31, 12, 102, none))
+  green = Green(number)
+  expect Attempt(green, Shot(green, rolling.Putt { aim, strength })).wide == wide
+}

@@ -1,6 +1,6 @@
 // A putt that has been struck, and what there is to learn from it.
 import ./green { Green }
-import ./ground { Vector }
+import ./ground { Vector, whole_inches }
 import ./rolling { Ball, Path, Putt, Roll, tick_at_cup }
 
 pub table Outcome | title: Str {
@@ -14,8 +14,9 @@ pub table Outcome | title: Str {
 const stretch_length = 3.0
 const reach_of_feet = 1.0
 
-// `bend` is the stretch of the path that bent the ball most.
-pub data Shot { putt: Putt, path: Path, outcome: Outcome, bend: Stretch }
+// `passed_at` is how many whole inches right of the cup a high or low miss first drew level with
+// it. `bend` is the stretch of the path that bent the ball most.
+pub data Shot { putt: Putt, path: Path, outcome: Outcome, passed_at: Int?, bend: Stretch }
 
 // A stretch of a path, by its first and last ticks. `drift` is how many feet to the right its turn
 // had moved the ball by the time that it reached the cup, or stopped short.
@@ -32,14 +33,23 @@ pub fn Shot.new(green: Green, putt: Putt) -> Shot uses nothing {
   claim if result.outcome is :missed_high | :missed_low {
     result.path.first_where(ball => is_level(green, ball)) is some(passing)
       and (result.outcome is :missed_low) == is_below_cup(green, passing)
+      and result.passed_at == whole_inches(passing.position.x)
   }
+
+  claim if result.outcome is :holed | :short { result.passed_at is none }
 
   rolled = rolling.roll(green.ground, green.length, putt)
 
   // What the ball does once it's past the cup has no bearing on the putt.
   end = tick_at_cup(rolled.path, green.length) else rolled.path.size - 1
   bend = greatest_bend(rolled.path[..end + 1])
-  Shot { putt, path: rolled.path, outcome: outcome_of(green, rolled), bend }
+  outcome = outcome_of(green, rolled)
+  passed_at = match outcome {
+    :missed_high | :missed_low => some(whole_inches(rolled.path[end].position.x))
+    :holed | :short => none
+  }
+
+  Shot { putt, path: rolled.path, outcome, passed_at, bend }
 }
 
 spec fn is_level(green: Green, ball: Ball) -> Bool { ball.position.y >= F64(green.length) }
