@@ -1,16 +1,18 @@
 # Notes
 
 ## Open questions
-- **Is "too little curve" judged at the best putt's pace, or at her own?** Taken as the best putt's. A firm putt needs less curve, so a golfer who hits too hard can miss high on five greens in a row and be told that she habitually allows too little. The alternative is to judge each aim against the one that suits the strength she chose.
+None.
 
 ## Rules that must always hold
 1. **Same ground.** The tilt I feel, the roll of my ball and the contours in the review all come from the same ground.
 2. **Same putt, same path.** The same aim and strength on the same green always roll the same way.
-3. **Counted once.** Every putt I strike is in my record exactly once, as holed, missed high, missed low or short. Quitting, watching it again or playing in two windows doesn't change that.
+3. **Counted once.** Every putt I strike is in my record exactly once, as holed, missed high, missed low or short. Quitting, watching it again or playing in two windows doesn't change that. It stays there with the outcome that it had, even if an older version saved it.
 4. **No peeking.** Until I've struck the ball, I see nothing of the ground but the rough tilt where I stand.
 5. **A limited stroll.** I never get more steps than the stroll allows, and never lose one without moving.
 6. **A fair green.** Every green is gentle, and can be holed with an aim and a strength that I can choose.
 7. **An honest review.** A miss is called high only on the uphill side of the cup, and I'm told that I habitually allow too little curve only if I mostly do.
+8. **Never sent the wrong way.** A putt that missed high is never said to have too little curve, and one that missed low is never said to have too much, in its review or toward my habit.
+9. **A habit is told.** If I've played five greens or more, and two in three of my latest reads are ▼, I'm told of that habit. The same goes for ▲.
 
 ## Other rules
 - She feels the tilt across and along the line, each to the nearest whole percent. A step is one foot, and one that would leave the green is refused and costs nothing.
@@ -23,7 +25,9 @@
 - A ball that never gets level with the cup is short, however wide it stops.
 - Any other miss is high or low by the side on which it first draws level with the cup. Dead center counts as high.
 - The high side is the one that's uphill at the cup itself. So a ball that passes beyond a crest can be high though it's lower than the cup, and the same goes for low beyond a hollow.
-- A miss allowed too little or too much curve if it was aimed over 2 in from the best putt, whatever its pace. So a firm putt can miss high and still have allowed too little.
+- A miss that draws level with the cup allowed too little curve (▼) just if it was aimed with over 2 in less than the best putt, and passed over 2 in wide on the low side. It allowed too much (▲) just if it was aimed with over 2 in more, and passed over 2 in wide on the high side. How wide it passed is the whole inches that the review prints.
+- Any other such miss is ●, and is "Good line, too firm.", "Good line, too soft." or "Very nearly." A short putt is ▼ or ▲ if it was aimed over 2 in from the best putt, and a holed one is ●.
+- A putt has the same mark in its review, in the row of marks and in the habit, in every sitting. A miss that was saved without its width is taken to have passed over 2 in wide, on the side that its outcome names.
 - A habit is judged on her first putt on each of her last 20 greens, once she has played 5. It has to show on more than half of them, and twice as often as its opposite.
 - Her record outlasts a sitting.
 - Putts from several windows are in the order that they were saved. A window takes in the others' putts whenever it saves one of its own.

@@ -24,13 +24,14 @@ Each proof is about the calls that return, so none says that a ball stops or tha
 
 - **Same ground.** The tilt that you feel is taken from the green you're on, where you stand. The ball that you watch and review is the putt that you lined up, rolled on that green. Every height and slope that the review looks up is that green's. Working out a slope and drawing it are only tested.
 - **Same putt, same path.** Your green is always the one that its number stands for, and only moving on changes it. The compiler checks that a green depends on nothing but its number, and a roll on nothing but the ground, the cup, the aim and the strength.
-- **Counted once.** A strike adds exactly one attempt to the end of the record, with that green's number, your aim and the outcome of the ball that then rolls. That relies on its random id being new. Only a strike ends your stroll and your aiming, the four counts add up to the number of putts, and walking, aiming, watching again and moving on leave the record alone.
+- **Counted once.** A strike adds exactly one attempt to the end of the record, with that green's number, your aim, the outcome of the ball that then rolls and how wide it passed. That relies on its random id being new. Only a strike ends your stroll and your aiming, the four counts add up to the number of putts, and walking, aiming, watching again and moving on leave the record alone.
 - **Saving.** What a save writes keeps every attempt that it read from the file, in order, and adds just those that the file lacked. No other code uses files, except to make the record's folder. A window that takes in other windows' putts keeps its own, and follows the file's order. That a save happens, and reaches the disk, is only tested.
 - **No peeking.** Before the putt, the picture of the green depends only on the cup's distance, your stroll, the tilt where you stand and the putt that you've lined up, which on a new green starts out straight and set by the distance alone. Nothing on the screen looks up a height or a slope until the review. That the words give nothing else away is only tested.
 - **A limited stroll.** You get 20 steps before a putt. Each moves you one foot, and nothing else in that sitting spends one or gives one back. A stroll isn't saved, so starting the program again gives you a new one. A step that you have left is refused only at the green's edge, whose shape is only tested.
 - **Choosing the best putt.** Your putt and the best one keep to the same steps of aim and strength, and each move changes yours by one step, up to its limits.
 - **An honest review.** A putt is holed just when its roll drops, and short just when it neither drops nor gets level with the cup. Any other is low just when it first draws level on the side that the ground at the cup falls to, and otherwise high. Curve is counted toward the uphill side.
-- **Your habit** is judged on your first putts on your last 20 greens. You're told that you allow too little curve only if most of those were misses with less curve than the best putt. You're always told if there are at least five, and two in three missed with over two inches too little. The same goes for too much. Your pace isn't taken into account, so a firm putt that misses high can still count as too little curve. Putting the verdict into words is only tested.
+- **Your read.** A miss that draws level with the cup allowed too little curve just when it was aimed with over two inches less than the best putt and passed over two inches wide on the low side. The same goes for too much and the high side. A short putt goes by its aim alone, and a holed one is never blamed. The review never says "Too little curve" of a high miss, or "Too much curve" of a low one. Rounding to whole inches, the rest of the words and drawing the marks are only tested.
+- **Your habit** is judged on your first putts on your last 20 greens. You're told that you allow too little curve only if most of those were low or short, with less curve than the best putt. You're always told if there are at least five, and two in three allowed too little. The same goes for too much, with high in place of low. Putting the verdict into words is only tested.
 
 ## What's checked at run time
 Each green is checked as it's made, and another layout is drawn if it fails. It has to be no steeper than 4.5% at any whole foot, and be holed by its best putt, with 10 to 48 inches of curve toward the uphill side of the cup and 3 to 21 inches to spare. It's proved that no green gets by without meeting those. That one is always found is only tested.
@@ -43,4 +44,5 @@ Each green is checked as it's made, and another layout is drawn if it fails. It 
 - That a green and a putt stay the same from one version to the next.
 - Finding the stretch that bent the ball most.
 - The keys, and the words of the review and the record.
+- That a putt keeps its mark in later sittings, and that a record from before widths were saved still opens.
 - That ids are new, reading the record's file, and saving with several windows at once, crashes and a failing disk.

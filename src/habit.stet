@@ -6,25 +6,39 @@ import ./record { Attempt, Record }
 const max_reads = 20
 pub const min_reads = 5
 
-// An aim within this many inches of the best one is as good, since that's half a cup.
-const aim_tolerance = 2
+// An aim within this many inches of the best one is as good, since that's half a cup. So is a ball
+// that passes within this many of the cup's center.
+const tolerance = 2
 
 pub type Reading = too_little | about_right | too_much
 
-// A putt that drops was read well enough, even if it took another line than the best.
+// A firm putt takes less curve and a soft one more, so a miss is blamed on her read only if her aim
+// and her ball agree. A short putt has only its aim to go by. One that drops was read well enough,
+// even if it took another line than the best.
 pub fn reading(attempt: Attempt) -> Reading {
+  spec was_wide = attempt.wide is none or (attempt.wide is some(inches) and inches >= 3)
   claim (result is :too_little)
-    == (attempt.outcome is not :holed and attempt.needed - attempt.allowed > 2)
+    == (attempt.needed - attempt.allowed > 2
+      and (attempt.outcome is :short or (attempt.outcome is :missed_low and was_wide)))
   claim (result is :too_much)
-    == (attempt.outcome is not :holed and attempt.allowed - attempt.needed > 2)
+    == (attempt.allowed - attempt.needed > 2
+      and (attempt.outcome is :short or (attempt.outcome is :missed_high and was_wide)))
 
   // She's never sent farther the way that she missed.
   claim if attempt.outcome is :missed_high { result is not :too_little }
   claim if attempt.outcome is :missed_low { result is not :too_much }
 
   error = attempt.allowed - attempt.needed
-  if attempt.outcome is :holed or error.abs() <= aim_tolerance { return :about_right }
-  if error < 0 { :too_little } else { :too_much }
+  if error.abs() <= tolerance { return :about_right }
+
+  // A miss from an older record, which has no width, is taken to have been wide.
+  is_near = attempt.wide is some(inches) and inches <= tolerance
+  match attempt.outcome {
+    :short => if error < 0 { :too_little } else { :too_much }
+    :missed_low if error < 0 and not is_near => :too_little
+    :missed_high if error > 0 and not is_near => :too_much
+    else => :about_right
+  }
 }
 
 // Only her first putt on a green is a read, since after that she has seen its contours.

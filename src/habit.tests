@@ -39,3 +39,10 @@ test "a short putt is still judged by its aim" {
   expect reading(Attempt { ..short, allowed: each(18, 22) }) == :about_right
   expect reading(Attempt { ..short, allowed: 24 }) == :too_much
 }
+
+test "a miss has to pass 3 inches wide to be blamed on her read, and an older one did" {
+  (letter, blame) = each(('L', Reading.too_little), ('M', Reading.too_much))
+  miss = putt_of(1, u8(letter))
+  expect reading(Attempt { ..miss, wide: each(0, 2) }) == :about_right
+  expect reading(Attempt { ..miss, wide: each(some(3), none) }) == blame
+}

@@ -151,9 +151,10 @@ fn habit_words(reads: [Attempt]) -> Text {
   }
 }
 
-// The curve and the pace are each compared with the best putt's. A firm putt takes less curve, so
-// it can miss high though she allowed too little.
+// The curve is judged as it is in her record, and the pace is compared with the best putt's.
 fn advice(green: Green, shot: Shot) -> Text {
+  claim before habit.reading(judged) { judged == Attempt.new(green, shot) }
+
   // The words never send her farther the way that she missed.
   claim if shot.outcome is :missed_high { not result.starts_with("Too little curve") }
   claim if shot.outcome is :missed_low { not result.starts_with("Too much curve") }
