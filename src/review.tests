@@ -110,6 +110,19 @@ test "a miss is blamed on her read only if her aim and her ball are both over 2 
   expect player.verdict() == Verdict { outcome, finish, advice, marks }
 }
 
+test "a short putt says how wide it stopped, unless that rounds to nothing" {
+  var player = review_of(31, Putt { aim: 12, strength: 102 })
+  expect player.verdict() == Verdict {
+    outcome: "Short",
+    finish: "37 in right, and 1 in short.",
+    advice: "Too little curve, too soft.",
+    marks: "▼",
+  }
+
+  expect review_of(1, Putt { aim: 12, strength: 144 }).screen().panel().lines()[..2]
+    == ["Short", "It stopped 1 ft 2 in short."]
+}
+
 fn panel_for(record: Record) -> Text {
   var player = Player { app: App(99, record), session: ui.Session.new((80, 24)) }
   player.screen().panel_words()
