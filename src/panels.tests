@@ -14,6 +14,15 @@ fn inches_beyond(words: Str) -> Int {
   if words.ends_with(" short.") { -inches } else { inches }
 }
 
+// Reads words such as "37 in left, and …" as inches right of the cup, which is 0 if they give none.
+fn inches_right(words: Str) -> Int {
+  match words.words().list() {
+    [number, "in", "right,", ..] => number.to_int() else panic("no width in {words}")
+    [number, "in", "left,", ..] => -(number.to_int() else panic("no width in {words}"))
+    else => 0
+  }
+}
+
 // Few greens let a ball curl back, or reach the rough before it's level, as these two do.
 test "the words say where any miss came to rest" (number: Number, any_aim: Aim) {
   green = Green(each(number, 130, 585))
@@ -22,11 +31,17 @@ test "the words say where any miss came to rest" (number: Number, any_aim: Aim) 
       shot = Shot(green, Putt { aim, strength })
       if shot.outcome is :holed { continue }
       (words, rest) = (finish_words(green, shot), rolling.resting_place(shot.path))
+      expect words.size <= 35  // the columns beside the chart, in a window of 80
       expect words.ends_with("into the rough.") == not ground.is_on_green(rest)
       if not ground.is_on_green(rest) { continue }
 
       (said, beyond) = (F64(inches_beyond(words)), (rest.y - F64(green.length)) * 12.0)
       expect (said < 0.0) == (beyond < 0.0) and (said - beyond).abs() <= 1.0
+
+      // One that drew level with the cup is as wide as it was then.
+      across =
+        shot.path.first_where(ball => ball.position.y >= F64(green.length))?.position.x else rest.x
+      expect (F64(inches_right(words)) - across * 12.0).abs() <= 0.5
     }
   }
 }
@@ -35,7 +50,7 @@ test "the words say where any miss came to rest" (number: Number, any_aim: Aim) 
 // passed.
 fn mark_by_review(green: Green, shot: Shot) -> Str {
   more_curve = (shot.putt.aim - green.best.aim) * green.best.aim.sign()
-  passed_by = finish_words(green, shot).cut(' ').0.to_int() else 0  // or it went "Over the cup"
+  passed_by = inches_right(finish_words(green, shot)).abs()
   match shot.outcome {
     :short if more_curve < -2 => "▼"
     :short if more_curve > 2 => "▲"
