@@ -22,7 +22,7 @@ None.
 - The aim moves by 2 in, up to 6 ft to either side of the cup. The strength is how far the ball would roll on level ground, and moves by 6 in, from 2 to 30 ft.
 - A green's best putt drops at a pace that would take it about a foot past, which is 3 to 21 in. It needs 10 to 48 in of curve, toward the side of the cup that's uphill.
 - A ball that's too fast runs over the cup without being turned, and the rough stops one that leaves the green.
-- A ball that never gets level with the cup is short, however wide it stops.
+- A ball that never gets level with the cup is short, however wide it stops. The review says how far to the side it came to rest, in whole inches, as in "37 in right, and 1 in short.", unless that rounds to 0 in or it's in the rough. The line fits an 80 by 24 window.
 - Any other miss is high or low by the side on which it first draws level with the cup. Dead center counts as high.
 - The high side is the one that's uphill at the cup itself. So a ball that passes beyond a crest can be high though it's lower than the cup, and the same goes for low beyond a hollow.
 - A miss that draws level with the cup allowed too little curve (▼) just if it was aimed with over 2 in less than the best putt, and passed over 2 in wide on the low side. It allowed too much (▲) just if it was aimed with over 2 in more, and passed over 2 in wide on the high side. How wide it passed is the whole inches that the review prints.

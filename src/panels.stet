@@ -187,14 +187,17 @@ fn finish_words(green: Green, shot: Shot) -> Text {
   if shot.outcome is :holed { return "It's in the cup!" }
   rest = rolling.resting_place(shot.path)
   is_in_rough = not ground.is_on_green(rest)
+  beyond = beyond_words(rest.y - F64(green.length))
   wide = shot.passed_at else {
     if is_in_rough { return "It ran wide, into the rough." }
-    return "It stopped {beyond_words(rest.y - F64(green.length))}."
+    aside = whole_inches(rest.x)
+    if aside == 0 { return "It stopped {beyond}." }
+    return "{sideways_words(aside)}, and {beyond}."
   }
 
   passing = if wide == 0 { "Over the cup" } else { sideways_words(wide) }
   if is_in_rough { return "{passing}, and into the rough." }
-  "{passing}, and {beyond_words(rest.y - F64(green.length))}."
+  "{passing}, and {beyond}."
 }
 
 // A ball that got level with the cup can still curl back and finish short of it.

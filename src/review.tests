@@ -32,11 +32,17 @@ test "the review names what the ball did on this green" (number: Number, putt: P
 
 test "the review says where the ball finished" {
   (aim, strength, words) = each(
-    (-30, 96, "It stopped 5 ft 3 in short."),
+    (-30, 96, "2 in right, and 5 ft 3 in short."),
     (-30, 360, "22 in left, and into the rough."),
     (-10, 300, "Over the cup, and into the rough."),
   )
   expect review_of(4, Putt { aim, strength }).screen().panel().lines()[1] == words
+}
+
+// No putt on the first 1,500 greens has a longer line than this.
+test "the longest words for a short putt fit the window" {
+  expect review_of(1, Putt { aim: 64, strength: 42 }).screen().panel().lines()[1]
+    == "15 in right, and 10 ft 10 in short."
 }
 
 test "a ball that curls back from level with the cup isn't said to be past it" {
