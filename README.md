@@ -30,7 +30,7 @@ Each proof is about the calls that return, so none says that a ball stops or tha
 - **A limited stroll.** You get 20 steps before a putt. Each moves you one foot, and nothing else in that sitting spends one or gives one back. A stroll isn't saved, so starting the program again gives you a new one. A step that you have left is refused only at the green's edge, whose shape is only tested.
 - **Choosing the best putt.** Your putt and the best one keep to the same steps of aim and strength, and each move changes yours by one step, up to its limits.
 - **An honest review.** A putt is holed just when its roll drops, and short just when it neither drops nor gets level with the cup. Any other is low just when it first draws level on the side that the ground at the cup falls to, and otherwise high. Curve is counted toward the uphill side.
-- **Your read.** A miss that draws level with the cup allowed too little curve just when it was aimed with over two inches less than the best putt and passed over two inches wide on the low side. The same goes for too much and the high side. A short putt goes by its aim alone, and a holed one is never blamed. The review never says "Too little curve" of a high miss, or "Too much curve" of a low one. Rounding to whole inches, the rest of the words and drawing the marks are only tested.
+- **Your read.** A miss that draws level with the cup allowed too little curve just when it was aimed with over two inches less than the best putt and passed over two inches wide on the low side. The same goes for too much and the high side. A miss that was saved without its width counts as wide. A short putt goes by its aim alone, and a holed one is never blamed. The advice is never "Too little curve" for a high miss, or "Too much curve" for a low one. Rounding to whole inches, the rest of its words, and putting it and the marks on the screen are only tested.
 - **Your habit** is judged on your first putts on your last 20 greens. You're told that you allow too little curve only if most of those were low or short, with less curve than the best putt. You're always told if there are at least five, and two in three allowed too little. The same goes for too much, with high in place of low. Putting the verdict into words is only tested.
 
 ## What's checked at run time
@@ -43,6 +43,6 @@ Each green is checked as it's made, and another layout is drawn if it fails. It 
 - That greens are gentle between the whole feet too, that every ball stops, and when a ball drops.
 - That a green and a putt stay the same from one version to the next.
 - Finding the stretch that bent the ball most.
-- The keys, and the words of the review and the record.
+- The keys, and the words of the review and the record, including how wide a short putt stopped and that its line fits.
 - That a putt keeps its mark in later sittings, and that a record from before widths were saved still opens.
 - That ids are new, reading the record's file, and saving with several windows at once, crashes and a failing disk.
