@@ -13,10 +13,13 @@ None.
 7. **An honest review.** A miss is called high only on the uphill side of the cup, and I'm told that I habitually allow too little curve only if I mostly do.
 8. **Never sent the wrong way.** A putt that missed high is never said to have too little curve, and one that missed low is never said to have too much, in its review or toward my habit.
 9. **A habit is told.** If I've played five greens or more, and two in three of my latest reads are ▼, I'm told of that habit. The same goes for ▲.
+10. **A tee is judged once.** My tee is judged where it stood when I struck, and keeps that verdict in every sitting and window. One set on a green that I've already played is never counted.
+11. **A tee is free.** Setting a tee tells me nothing about the ground, and costs no step. It changes no roll, outcome or mark.
+12. **An honest feet page.** "You felt" shows only what my feet really showed on that stroll, and "Ball met" comes from the ground that my ball rolled on.
 
 ## Other rules
 - She feels the tilt across and along the line, each to the nearest whole percent. A step is one foot, and one that would leave the green is refused and costs nothing.
-- There's no trail of earlier readings. Her footprints stay on the green, but she has to remember what she felt there.
+- There's no trail of earlier readings until the review. Her footprints stay on the green, but she has to remember what she felt there.
 - Quitting before a putt gives her a fresh stroll, since only putts are saved. So does opening a second window, and her putt still counts as a first read.
 - The cup is 9 to 15 ft straight ahead. A green's number fixes its ground.
 - The aim moves by 2 in, up to 6 ft to either side of the cup. The strength is how far the ball would roll on level ground, and moves by 6 in, from 2 to 30 ft.
@@ -33,6 +36,14 @@ None.
 - Putts from several windows are in the order that they were saved. A window takes in the others' putts whenever it saves one of its own.
 - Trying a green again gives a fresh stroll, and counts in the record but not toward a habit. She can't move on from a green without putting, and then goes to the lowest number that has no putt in this window's record.
 - The stretch that bent the ball most is the three feet of its path whose turn moved it farthest off its line by the time it reached the cup.
-- The review says that she stood on the marked stretch if she was ever within a foot of it, even just by starting at the ball.
+- She has one tee, which is optional. During the stroll she can set it or move it to where she stands, even with no steps left. Every fresh stroll starts with none, and going back from aiming keeps it.
+- The chart shows the tee as T while she strolls, aims and reviews, unless she, the ball or the cup cover it. The flag doesn't cover it, and nor does the ○ where the ball started. The stroll's panel says that it's set, even while she stands on it.
+- The review prints "Bent most from A to B ft out", and her tee is N ft toward the cup, ignoring left and right, and negative behind the ball. The verdict is the first of these that applies: no tee, A − N ft too early if N is under A, N − B ft too late if N is over B, off to the side if it's over a foot from the marked stretch, and otherwise on it.
+- Her record keeps whether each putt's tee was on it, early, late or aside. A putt that was saved before there were tees has none.
+- The feet page takes the place of everything beside the chart. A review always opens on its usual page, even after she watches the putt again.
+- The feet page has a row for each whole foot from the cup down to 0, with two side tilts. Rows A to B have a *, and her tee's row has a T. A tee behind the ball or beyond the cup has no row.
+- "You felt" is what she felt that far toward the cup on this stroll, or "-" if she never stood there. Of several such spots it takes the nearest to the straight line, and on a tie the latest.
+- "Ball met" is the tilt where her ball first got that far toward the cup, rounded as her feet would, or "-" if it never did. A ball that drops just before the cup's row is taken where it dropped.
+- The feet page ends by counting her tees on the same first putts as her habit of curve, leaving out those with no tee. If it counts five or more, and over half are early, it tells her of that habit. The same goes for late and for aside.
 - If a save fails, she's warned and can play on. It's tried again at the next putt and at the end, and the program exits with 1 if that last try fails.
 - If the record's file is damaged or can't be created, the program says so, changes nothing and doesn't start.
