@@ -44,6 +44,9 @@ pub type App {
     }
   }
 
+  // Her tee stays where she set it until she has a fresh stroll.
+  claim every method except [set_tee, try_again, next_green] { @stroll.tee == old @stroll.tee }
+
   // Walking, aiming, watching again and moving on all leave the record as it is.
   claim every method except [strike, catch_up] { identical(@record, old @record) }
 
@@ -52,6 +55,7 @@ spec fn App.is_before_putt(self) -> Bool { @stage is :walking | :aiming }
 pub fn App.new(number: Number, take record: Record) -> App {
   claim result.green.number == number and identical(result.record, record)
   claim result.stage is :walking and result.stroll.steps_left() == 20
+  claim result.stroll.tee is none
 
   // The putt that's lined up for her tells her nothing but the distance.
   claim result.putt == Putt { aim: 0, strength: (result.green.length + 1) * 12 }
@@ -86,6 +90,17 @@ pub fn App.move(edit self, direction: Direction) {
     }
     :rolling(_, _) | :reviewing(_) => {}
   }
+}
+
+pub fn App.set_tee(edit self) {
+  // It goes in where she stands, even with no steps left, and only during the stroll.
+  claim @stroll.tee == if old @stage is :walking { some(old @stroll.feet) } else { old @stroll.tee }
+
+  // It costs no step, and nothing else changes.
+  claim @stroll.feet == old @stroll.feet and @stroll.footprints == old @stroll.footprints
+  claim @putt == old @putt and identical(@stage, old @stage)
+
+  if @stage is :walking { @stroll.set_tee() }
 }
 
 pub fn App.take_aim(edit self) {
@@ -155,7 +170,11 @@ pub fn App.watch_again(edit self) {
 
 // She gets a fresh stroll, and her last putt is still lined up.
 pub fn App.try_again(edit self) {
-  claim if old @stage is :reviewing(_) { @stage is :walking and @stroll.steps_left() == 20 }
+  claim if old @stage is :reviewing(_) {
+    @stage is :walking and @stroll.steps_left() == 20 and @stroll.tee is none
+  } else {
+    identical(self, old self)
+  }
 
   if @stage is :reviewing(_) { (@stroll, @stage) = (Stroll.new(@green.ground), :walking) }
 }

@@ -21,23 +21,29 @@ pub fn walking(stroll: Stroll) {
   ui.column(() => {
     heading("Under your feet")
     for line in soles(stroll.felt) { ui.label(line, style: Style { color: :yellow }) }
-  })
-
-  ui.column(() => {
     ui.label(tilt_words(stroll.felt.right, "Falls left", "Falls right", "Level across"))
     ui.label(tilt_words(stroll.felt.forward, "Uphill", "Downhill", "Level ahead"))
   })
 
   ui.column(() => {
-    heading("{stroll.steps_left().with_noun("step", "steps")} left")
+    ui.row(() => {
+      heading("{stroll.steps_left().with_noun("step", "steps")} left")
+      ui.spacer()
+
+      // The chart can't show the tee while she stands on it.
+      if stroll.tee is not none { ui.label("Your tee is set") }
+    })
+
     ui.label("■".repeat(stroll.steps_left()) + "·".repeat(max_steps - stroll.steps_left()))
   })
 
   ui.text(
     if stroll.steps_left() == 0 {
-      "That's the end of your stroll. Press Enter to aim."
+      "That's the end of your stroll. "
+        + "Press Enter to aim, or t to tee the spot where the ball will bend most."
     } else {
-      "The arrow points downhill. Walk where you think the ball will roll."
+      "The arrow points downhill. "
+        + "Walk the ball's path, and press t to tee the spot where it will bend most."
     },
     style: muted,
   )

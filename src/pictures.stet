@@ -14,6 +14,7 @@ pub const ball = Style { color: :rgb(255, 255, 255), bold: true }
 const cup = Style { color: :rgb(255, 255, 255), background: :rgb(0, 0, 0), bold: true }
 const flag = Style { color: :rgb(255, 80, 70), bold: true }
 const golfer = Style { color: :rgb(0, 0, 0), background: :rgb(255, 224, 102), bold: true }
+pub const tee = Style { color: :rgb(255, 255, 255), background: :rgb(200, 0, 160), bold: true }
 pub const aim_line = Style { color: :rgb(255, 224, 102) }
 const slope_arrow = Style { color: :rgb(215, 240, 190) }
 
@@ -34,6 +35,7 @@ pub fn walking(length: Length, stroll: Stroll) -> Chart {
   var chart = Chart.new(mown_grass)
   mark_footprints(edit chart, stroll)
   mark_cup(edit chart, length)
+  mark_tee(edit chart, length, stroll)
   chart.mark(vec2(0.0, 0.0), "●", ball)
   chart.mark(stroll.feet.point(), "({arrow(stroll.felt)})", golfer)
   chart
@@ -49,6 +51,7 @@ pub fn aiming(length: Length, stroll: Stroll, putt: Putt) -> Chart {
   }
 
   mark_cup(edit chart, length)
+  mark_tee(edit chart, length, stroll)
   chart.mark(vec2(0.0, 0.0), "●", ball)
   chart
 }
@@ -75,6 +78,7 @@ pub fn reviewing(green: Green, stroll: Stroll, shot: Shot) -> Chart {
   trace_path(edit chart, shot.bend_path(), bend)
   mark_cup(edit chart, green.length)
   chart.mark(vec2(0.0, 0.0), "○", ball)
+  mark_tee(edit chart, green.length, stroll)
   if shot.outcome is not :holed { chart.mark(rolling.resting_place(shot.path), "●", ball) }
   chart
 }
@@ -103,6 +107,13 @@ fn trace_path(edit chart: Chart, path: [Ball], style: Style) {
 
 fn mark_footprints(edit chart: Chart, stroll: Stroll) {
   for spot in stroll.footprints { chart.mark(spot.point(), "\"", footprint) }
+}
+
+// The cup covers her tee, but its flag doesn't.
+fn mark_tee(edit chart: Chart, length: Length, stroll: Stroll) {
+  if stroll.tee is some(spot) and spot.point() != cup_at(length) {
+    chart.mark(spot.point(), "T", tee)
+  }
 }
 
 // The stripes are a yard wide, to help her judge distance.

@@ -100,6 +100,11 @@ pub fn Screen.at(self, point: Vector) -> Cell {
   @rows[row][(F64(ball_column) + point.x * 2.0).round().to_int_clamped(0, 42)]
 }
 
+// Returns each point at which the chart has a T.
+pub fn Screen.tees(self) -> List<Vector> {
+  cell_centers().filter(center => @at(center).glyph == 'T')
+}
+
 // Returns the point at the middle of each of the chart's cells.
 pub fn cell_centers() -> List<Vector> {
   List.filled_by(43 * 21, index => {

@@ -34,18 +34,20 @@ fn whole_percent(slope: F64) -> Int {
   (slope * 100.0).round().to_int() else panic("a green's slope is gentle")
 }
 
-// There's a footprint for each step, where she took it from.
+// There's a footprint for each step, where she took it from. `tee` is where she says that the ball
+// will bend most.
 pub type Stroll {
   pub readonly feet: Spot,
   pub readonly felt: Tilt,
   pub readonly footprints: List<Spot> = [],
+  pub readonly tee: Spot? = none,
 }
   claim @footprints.size <= 20
 
 // She begins at the ball.
 pub fn Stroll.new(ground: Ground) -> Stroll {
   claim result.feet == Spot { x: 0, y: 0 } and result.steps_left() == max_steps
-  claim result.felt == tilt_at(ground, result.feet)
+  claim result.felt == tilt_at(ground, result.feet) and result.tee is none
 
   feet = Spot { x: 0, y: 0 }
   Stroll { feet, felt: tilt_at(ground, feet) }
@@ -76,4 +78,11 @@ pub fn Stroll.step(edit self, ground: Ground, direction: Direction) {
   @footprints.push(@feet)
   @feet = next
   @felt = tilt_at(ground, next)
+}
+
+// She has one tee, so this moves it if it's set already.
+pub fn Stroll.set_tee(edit self) {
+  claim self == Stroll { ..old self, tee: old @feet }
+
+  @tee = @feet
 }

@@ -102,7 +102,7 @@ fn panel(app: App) {
 
 fn help(stage: Stage) -> Str {
   match stage {
-    :walking => "Arrows walk   Enter take aim"
+    :walking => "Arrows walk   t set tee   Enter take aim"
     :aiming => "←→ aim   ↑↓ strength   Space putt   Esc walk on"
     :rolling(_, _) => "Enter skip"
     :reviewing(_) => "n next green   r try this one again   v watch again"
@@ -116,7 +116,10 @@ fn handle_keys(edit app: App) {
   }
 
   match app.stage {
-    :walking => if ui.is_pressed(:enter) { app.take_aim() }
+    :walking => {
+      if ui.is_pressed(:char('t')) { app.set_tee() }
+      if ui.is_pressed(:enter) { app.take_aim() }
+    }
     :aiming => {
       if ui.is_pressed(:escape) { app.walk_on() }
       if ui.is_pressed(:char(' ')) { app.strike("{uuid.v4(Random.bytes(16))}") }

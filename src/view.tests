@@ -74,7 +74,17 @@ fn Player.sight(edit self) -> Sight {
 
 test "before the putt, greens that feel alike look alike" {
   whole_stroll = "wwwwwddwwwwwaaaassss"
-  keys = each("", "wwwa", "wwwwwwdd\r", "ww\raaw", whole_stroll, whole_stroll + "\rd")
+  keys = each(
+    "",
+    "wwwa",
+    "wwwwwwdd\r",
+    "ww\raaw",
+    whole_stroll,
+    whole_stroll + "\rd",
+    "wwwt",
+    "wwtwwa",
+    "wwtww\r",
+  )
   var seen = Map<(Int, Int, Int), Sight>(), compared = 0
   for number in 1..=120 {
     var player = Player(number)
@@ -174,7 +184,7 @@ test "a golfer is told her habit" {
 }
 
 test "whatever she presses, the record has one attempt for each strike" (choices: List<u8>) {
-  keys = ["\r", "\r", " ", " ", escape, "w", "a", "s", "d", "n", "r", "v"]
+  keys = ["\r", "\r", " ", " ", escape, "w", "a", "s", "d", "n", "r", "v", "t"]
   var player = Player(1), outcomes = List<shot.Outcome>()
   for choice in choices.first_items(40) {
     was_aiming = player.app.stage is :aiming
