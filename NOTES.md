@@ -1,7 +1,7 @@
 # Notes
 
 ## Open questions
-None.
+- Should "Bent most from A to B ft out" count feet toward the cup, as the tee and the feet page do? It has always given the straight distance from the ball, and still does. The two differ on a very wide putt. On green 117, 72 in right at 14 ft prints 13 to 15 ft for a stretch that's 11 to 13 ft toward the cup. So a tee that's on it, 11 ft out and 6 ft right, is "2 ft too early", and the feet page marks only row 13.
 
 ## Rules that must always hold
 1. **Same ground.** The tilt I feel, the roll of my ball and the contours in the review all come from the same ground.

@@ -8,7 +8,8 @@ import ./pictures
 import ./record { Attempt, Record }
 import ./rolling { Putt }
 import ./shot { Outcome, Shot }
-import ./stroll { Stroll, Tilt, max_steps }
+import ./stroll { Spot, Stroll, Tilt, max_steps }
+import ./tee
 
 // A strength within this many inches of the best one is good pace.
 const pace_tolerance = 6
@@ -114,7 +115,8 @@ pub fn reviewing(green: Green, stroll: Stroll, shot: Shot) {
 
   ui.column(() => {
     legend("⠒⠒", pictures.bend, "Bent most {bend_place(shot)}")
-    ui.text(bend_words(stroll, shot))
+    ui.label(drift_words(shot))
+    ui.label(tee_words(stroll.tee, shot))
   })
 
   ui.column(() => {
@@ -212,16 +214,25 @@ fn beyond_words(feet: F64) -> Text {
 }
 
 fn bend_place(shot: Shot) -> Text {
-  (first, last) = (shot.path[shot.bend.first].position, shot.path[shot.bend.last].position)
-  "from {first.length().to_fixed(0)} to {last.length().to_fixed(0)} ft out"
+  (first, last) = shot.bend_feet()
+  "from {first} to {last} ft out"
 }
 
-fn bend_words(stroll: Stroll, shot: Shot) -> Text {
+fn drift_words(shot: Shot) -> Text {
   drift = whole_inches(shot.bend.drift)
   effect = if drift == 0 { "under an inch" } else { sideways_words(drift) }
-  has_felt = (stroll.footprints + [stroll.feet]).any(spot => shot.is_at_bend(spot.point()))
-  "That took the ball {effect}.\n"
-    + if has_felt { "You stood there. Well chosen." } else { "That was the place to stand." }
+  "That took the ball {effect}."
+}
+
+fn tee_words(teed: Spot?, shot: Shot) -> Text {
+  spot = teed else return "You set no tee."
+  (first, last) = shot.bend_feet()
+  match tee.judge(spot, shot) {
+    :early => "Your tee was {first - spot.y} ft too early."
+    :late => "Your tee was {spot.y - last} ft too late."
+    :aside => "Your tee was off to the side."
+    :on_it => "Your tee was on it. Well chosen."
+  }
 }
 
 fn putt_words(putt: Putt) -> Text { "{sideways_words(putt.aim)}, {length_words(putt.strength)}" }

@@ -41,6 +41,11 @@ pub fn review_of(number: green.Number, putt: rolling.Putt) -> Player {
   player
 }
 
+// Plays the green's best putt from the stroll, and skips to its review.
+pub fn Player.play_best(edit self) -> Text {
+  @press(keys_to_line_up(@app, @app.green.best) + " \r")
+}
+
 pub data Cell { glyph: Char, style: tui.Style }
 
 // A screen of 80 by 24. It's read without the help of chart.stet, so that a slip there shows.
@@ -87,6 +92,13 @@ pub fn Screen.panel_words(self) -> Text { @panel().words().list().join(" ") }
 pub fn Screen.marks(self) -> Text {
   @panel().lines().first_where(line => ["▼", "●", "▲"].any(mark => line.starts_with(mark)))
     else panic("there are no marks")
+}
+
+// Returns A and B from the review's "Bent most from A to B ft out".
+pub fn Screen.bend_feet(self) -> (Int, Int) {
+  line = @panel().lines().first_where(line => line.contains("Bent most")) else panic("no review")
+  [first, last] = line.words().filter_map(word => word.to_int()) else panic("no feet in {line}")
+  (first, last)
 }
 
 // Returns the style of each sample of a line beside the chart.

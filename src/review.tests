@@ -1,12 +1,11 @@
 // What the words beside the chart tell her about a putt, and about her record.
-import vectors { vec2 }
 import extra/term_ui as ui
 import ./app { App }
 import ./green { Green, Number }
 import ./player { Player, keys_to_line_up, review_of }
 import ./record { Attempt, Record }
 import ./rolling { Putt }
-import ./shot { Outcome, Shot }
+import ./shot { Outcome }
 
 test "the review names what the ball did on this green" (number: Number, putt: Putt) {
   green = Green(number)
@@ -187,14 +186,4 @@ test "the habit that's shown goes by her last 20 greens, and not by her second t
   expect panel_for(record).ends_with(
     "●".repeat(9) + "▼".repeat(11) + " Habit: too little curve (▼) on 11 of your last 20 greens."
   )
-}
-
-test "she stood on the marked stretch if any of her stroll was within a foot of it" {
-  steps = each(0..=12)
-  var player = Player(4)
-  screen = player.press("w".repeat(steps) + "\raaaaaaa \r")
-  shot = Shot(Green(4), player.app.putt)
-  was_there = List.filled_by(steps + 1, y => vec2(0.0, F64(y))).any(spot => shot.is_at_bend(spot))
-  expect screen.contains("You stood there.") == was_there
-  expect screen.contains("That was the place to stand.") == not was_there
 }

@@ -3,11 +3,9 @@ import vectors { vec2 }
 import ./green { Green, Number }
 import ./player { Player, keys_to_line_up, review_of }
 import ./rolling { Putt }
+import ./shot { Shot }
 
 const escape = "\x1b"
-
-// Plays the green's best putt from the stroll, and skips to its review.
-fn Player.play_best(edit self) -> Text { @press(keys_to_line_up(@app, @app.green.best) + " \r") }
 
 test "she has one tee, which costs no step and moves to where she stands" {
   var player = Player(7)
@@ -78,4 +76,72 @@ test "a tee changes no roll, outcome or mark" (number: Number, putt: Putt, steps
   var teed = Player(number), plain = review_of(number, putt)
   _ = teed.press("w".repeat(steps % 16) + "t" + keys_to_line_up(teed.app, putt) + " \r")
   expect teed.app.stage == plain.app.stage and teed.screen().marks() == plain.screen().marks()
+}
+
+fn Player.verdict(edit self) -> Text { @screen().panel().lines()[9] }
+
+test "she can tee with no steps left" {
+  var player = Player(7)
+  expect player.press("w".repeat(13) + "s".repeat(7) + "t").contains(" 0 steps left")
+  screen = player.play_best()
+  expect screen.contains("You   14 in right, 12 ft 6 in") and screen.contains("It's in the cup!")
+  expect player.verdict() == "Your tee was on it. Well chosen."
+  expect player.screen().tees() == [vec2(0.0, 6.0)]
+}
+
+test "her tee is judged where it stood when she struck" {
+  (keys, verdict) = each(
+    ("wwwt", "Your tee was on it. Well chosen."),
+    ("wwwwwdt", "Your tee was on it. Well chosen."),
+    ("wwt", "Your tee was 1 ft too early."),
+    ("st", "Your tee was 4 ft too early."),
+    ("wwwwwwwt", "Your tee was 1 ft too late."),
+    ("wwwwwaat", "Your tee was off to the side."),
+    ("wwwwwtwwwwt", "Your tee was 3 ft too late."),
+    ("w".repeat(13) + "\rt", "You set no tee."),
+    ("wwaaaat", "Your tee was 1 ft too early."),
+    ("wwwtwwwwww", "Your tee was on it. Well chosen."),
+    ("wwt\r{escape}wwt", "Your tee was on it. Well chosen."),
+  )
+  var player = Player(7)
+  _ = player.press(keys)
+  _ = player.play_best()
+  expect player.screen().bend_feet() == (3, 6) and player.verdict() == verdict
+}
+
+test "any tee's verdict follows from the feet that the review prints" (
+  number: Number,
+  putt: Putt,
+  forward: u8,
+  right: u8,
+) {
+  (x, y) = (Int(right % 5) - 2, Int(forward % 19) - 2)
+  var player = Player(number)
+  _ = player.press((if y < 0 { "s" } else { "w" }).repeat(y.abs()))
+  _ = player.press((if x < 0 { "a" } else { "d" }).repeat(x.abs()) + "t")
+  _ = player.press(keys_to_line_up(player.app, each(putt, player.app.green.best)) + " \r")
+  (first, last) = player.screen().bend_feet()
+  stretch = Shot(Green(number), player.app.putt).bend_path().map(ball => ball.position)
+  expect "{first} {last}"
+    == "{stretch[0].length().to_fixed(0)} {stretch[stretch.size - 1].length().to_fixed(0)}"
+  expect player.verdict()
+    == if y < first {
+      "Your tee was {first - y} ft too early."
+    } else if y > last {
+      "Your tee was {y - last} ft too late."
+    } else if stretch.all(point => (point - vec2(F64(x), F64(y))).length() > 1.0) {
+      "Your tee was off to the side."
+    } else {
+      "Your tee was on it. Well chosen."
+    }
+}
+
+// NOTES.md asks the owner about this.
+test "a tee goes by the printed feet even where a wide putt's stretch lies nearer" {
+  var player = Player(117)
+  _ = player.press("w".repeat(11) + "d".repeat(6) + "t")
+  _ = player.press(keys_to_line_up(player.app, Putt { aim: 72, strength: 168 }) + " \r")
+  expect Shot(Green(117), player.app.putt).is_at_bend(vec2(6.0, 11.0))
+  expect player.screen().bend_feet() == (13, 15)
+  expect player.verdict() == "Your tee was 2 ft too early."
 }

@@ -113,7 +113,7 @@ test "the review shows the contours, the miss and the stretch that bent the ball
   expect screen.contains("You   14 in left, 14 ft") and screen.contains("Best  30 in left, 13 ft")
   expect screen.contains("Bent most from 6 to 9 ft out") and screen.contains("the ball 9 in right")
   expect screen.contains("Too little curve, too firm.")
-  expect screen.contains("That was the place to stand.")
+  expect screen.contains("You set no tee.")
 
   // The ball is on row 19, so these are the rows from 9 to 6 feet out.
   rows = player.frame().runs()
@@ -123,9 +123,9 @@ test "the review shows the contours, the miss and the stretch that bent the ball
   }
 }
 
-test "the review says so if she stood on that stretch" {
+test "the review says so if she teed that stretch" {
   var player = Player(4)
-  expect player.press("wwwwwwwwww\raaaaaaa \r").contains("You stood there.")
+  expect player.press("wwwwwwwtwww\raaaaaaa \r").contains("Your tee was on it.")
 }
 
 test "a miss can be wider than any aim" {
