@@ -131,7 +131,7 @@ pub fn App.strike(edit self, id: Str) {
   claim if old @stage is :aiming and not (old @record).attempts.has(id) {
     @stage is :rolling(shot, _)
       and @record.attempts.get(id) is some(attempt)
-      and attempt == Attempt.new(@green, shot)
+      and attempt == Attempt.new(@green, shot, old @stroll.tee)
       and attempt.green == @green.number
       and attempt.outcome == shot.outcome
       and attempt.allowed == @green.allowance(@putt)
@@ -147,7 +147,7 @@ pub fn App.strike(edit self, id: Str) {
 
   if @stage is not :aiming { return }
   shot = Shot.new(@green, @putt)
-  @record.add(id, Attempt.new(@green, shot))
+  @record.add(id, Attempt.new(@green, shot, @stroll.tee))
   @stage = :rolling(shot, 0)
 }
 

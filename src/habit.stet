@@ -41,6 +41,10 @@ pub fn reading(attempt: Attempt) -> Reading {
   }
 }
 
+pub proof fn a_tee_changes_no_mark(attempt: Attempt) {
+  claim reading(attempt) == reading(Attempt { ..attempt, tee: none })
+}
+
 // Only her first putt on a green is a read, since after that she has seen its contours.
 pub fn latest_reads(record: Record) -> List<Attempt> {
   claim result == first_putts(record.attempts.values()).last_items(20)

@@ -3,19 +3,29 @@ import json { Json }
 import ./green { Green, Number }
 import ./rolling { Aim }
 import ./shot { Outcome, Shot }
+import ./stroll { Spot }
+import ./tee { Verdict }
 
 // `allowed` is how many inches she aimed toward the high side, and `needed` is the same for the
 // green's best putt. `wide` is how many whole inches from the cup a high or low miss passed, which
-// older records don't say.
-pub data Attempt { green: Number, outcome: Outcome, allowed: Aim, needed: Aim, wide: Size? = none }
+// older records don't say. `tee` is the verdict on her tee, if she set one.
+pub data Attempt {
+  green: Number,
+  outcome: Outcome,
+  allowed: Aim,
+  needed: Aim,
+  wide: Size? = none,
+  tee: Verdict? = none,
+}
 
-pub fn Attempt.new(green: Green, shot: Shot) -> Attempt {
+pub fn Attempt.new(green: Green, shot: Shot, teed: Spot? = none) -> Attempt {
   claim result.green == green.number and result.outcome == shot.outcome
 
   // Curve is counted toward the side of the cup that's uphill.
   spec uphill = if green.ground.fall_at(rolling.cup_at(green.length)).x > 0.0 { -1 } else { 1 }
   claim result.allowed == shot.putt.aim * uphill and result.needed == green.best.aim * uphill
   claim result.wide == if shot.passed_at is some(right) { some(right.abs()) } else { none }
+  claim result.tee == if teed is some(spot) { some(tee.judge(spot, shot)) } else { none }
 
   Attempt {
     green: green.number,
@@ -23,6 +33,7 @@ pub fn Attempt.new(green: Green, shot: Shot) -> Attempt {
     allowed: green.allowance(shot.putt),
     needed: green.allowance(green.best),
     wide: shot.passed_at.map(right => right.abs()),
+    tee: teed.map(spot => tee.judge(spot, shot)),
   }
 }
 

@@ -5,6 +5,7 @@ import server/scenarios { HostProcess, main_host, read_file, start_command, wait
 import ./main
 import ./player { Screen }
 import ./record { Record }
+import ./tee { Verdict }
 
 fn open_window(green: Int) -> HostProcess {
   window = start_command("--record putts.json --green {green}", has_terminal: true)
@@ -114,6 +115,26 @@ test "a record that doesn't say how wide her misses were takes them to be wide" 
     }
 
     expect read_file("putts.json") is some(saved) and saved.starts_with(opening + ",")
+  })
+}
+
+fn saved_tees() -> List<Verdict?> {
+  record = json.decode<Record>(read_file("putts.json") else panic("there's no record"))
+  record.attempts.map((_, attempt) => attempt.tee)
+}
+
+// These keys play green 7's best putt, which bends most from 3 to 6 ft out.
+const best_on_7 = "\rdddddddsss \r"
+
+test "each putt's verdict is saved with it, and outlasts the sitting" with scenarios {
+  scenarios.run(main.main, autostart: false, () => {
+    for stroll in ["wwwt", "t", "www", "wwwwwwwt", "wwwwwaat"] {
+      window = open_window(7)
+      window.type_text(stroll + best_on_7 + "q")
+      expect window.wait_for_exit(10s) == 0
+    }
+
+    expect saved_tees() == [some(:on_it), some(:early), none, some(:late), some(:aside)]
   })
 }
 
