@@ -1,6 +1,6 @@
 # Reading Greens by Foot
 
-A practice green in your terminal. Walk around a putt and feel the slope underfoot, commit to an aim and a strength, and only then see the contours. The review marks the stretch that bent the ball most, and your record shows whether you habitually allow too little curve.
+A practice green in your terminal. Walk around a putt and feel the slope underfoot, commit to an aim and a strength, and only then see the contours. The review marks the stretch that bent the ball most, and says whether you teed it. Its feet page sets what you felt beside what the ball met, and your record shows whether you habitually allow too little curve.
 
     stet build
     tmp/main                                  # starts on the first green that you haven't played
@@ -13,7 +13,7 @@ It needs a terminal of at least 80 by 24, with a font that has Braille dots. The
 | Stroll, for up to 20 steps | Arrows walk, `t` pushes a tee in where you think the ball will bend most, and Enter takes aim. |
 | Aim | ← and → aim, ↑ and ↓ set the strength, and Space putts. Esc goes back to any steps that you have left. |
 | Roll | Enter skips to the review. |
-| Review | `n` goes to the next green, `r` tries this one again, and `v` watches the putt again. |
+| Review | `n` goes to the next green, `r` tries this one again, and `v` watches the putt again. `f` turns to the feet page, and back. |
 
 `wasd` and `hjkl` work as arrows, and `q` quits.
 

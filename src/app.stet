@@ -7,8 +7,11 @@ import ./rolling { Aim, Putt, Strength }
 import ./shot { Outcome, Shot }
 import ./stroll { Direction, Stroll, tilt_at }
 
+// What's beside the chart in the review.
+pub type Page = usual | feet
+
 // While the ball rolls, `tick` is how far along its path the screen has got.
-pub type Stage = walking | aiming | rolling(Shot, tick: Size) | reviewing(Shot)
+pub type Stage = walking | aiming | rolling(Shot, tick: Size) | reviewing(Shot, Page)
 
 // `putt` is the one that she's lining up.
 pub type App {
@@ -29,8 +32,13 @@ pub type App {
   claim is_on_steps(@putt)
 
   // The ball that she watches and reviews is the putt that she lined up, rolled on this green.
-  claim if @stage is :rolling(shot, _) | :reviewing(shot) {
+  claim if @stage is :rolling(shot, _) | :reviewing(shot, _) {
     identical(shot, Shot.new(@green, @putt))
+  }
+
+  // A review always opens on its usual page.
+  claim every method except [turn_page] {
+    if @stage is :reviewing(_, :feet) { old @stage is :reviewing(_, :feet) }
   }
 
   // Only a strike ends the stroll, and until then she pays a step for each foot and gets none back.
@@ -88,7 +96,7 @@ pub fn App.move(edit self, direction: Direction) {
       aim: Aim.of(@putt.aim + direction.x * aim_step) else @putt.aim,
       strength: Strength.of(@putt.strength + direction.y * strength_step) else @putt.strength,
     }
-    :rolling(_, _) | :reviewing(_) => {}
+    :rolling(_, _) | :reviewing(_, _) => {}
   }
 }
 
@@ -156,37 +164,42 @@ pub fn App.roll_on(edit self, ticks: Size) {
   @stage = if tick + ticks < shot.path.size {
     :rolling(shot, tick + ticks)
   } else {
-    :reviewing(shot)
+    :reviewing(shot, :usual)
   }
 }
 
 pub fn App.skip_roll(edit self) {
-  if @stage is :rolling(shot, _) { @stage = :reviewing(shot) }
+  if @stage is :rolling(shot, _) { @stage = :reviewing(shot, :usual) }
+}
+
+pub fn App.turn_page(edit self) {
+  :reviewing(shot, page) = @stage else return
+  @stage = :reviewing(shot, if page is :usual { :feet } else { :usual })
 }
 
 pub fn App.watch_again(edit self) {
-  if @stage is :reviewing(shot) { @stage = :rolling(shot, 0) }
+  if @stage is :reviewing(shot, _) { @stage = :rolling(shot, 0) }
 }
 
 // She gets a fresh stroll, and her last putt is still lined up.
 pub fn App.try_again(edit self) {
-  claim if old @stage is :reviewing(_) {
+  claim if old @stage is :reviewing(_, _) {
     @stage is :walking and @stroll.steps_left() == 20 and @stroll.tee is none
   } else {
     identical(self, old self)
   }
 
-  if @stage is :reviewing(_) { (@stroll, @stage) = (Stroll.new(@green.ground), :walking) }
+  if @stage is :reviewing(_, _) { (@stroll, @stage) = (Stroll.new(@green.ground), :walking) }
 }
 
 pub fn App.next_green(edit self) {
-  claim if old @stage is :reviewing(_) {
+  claim if old @stage is :reviewing(_, _) {
     identical(self, App.new(@record.first_unplayed_green(), @record))
   } else {
     identical(self, old self)
   }
 
-  if @stage is :reviewing(_) { self = App.new(@record.first_unplayed_green(), @record) }
+  if @stage is :reviewing(_, _) { self = App.new(@record.first_unplayed_green(), @record) }
 }
 
 // Takes in the putts that she has played in other windows.

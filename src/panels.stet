@@ -1,8 +1,9 @@
 // The words beside the chart at each stage of a putt.
 import extra/term_ui as ui
 import extra/tui { Run, Style }
+import ./feet
 import ./green { Green }
-import ./ground { whole_inches }
+import ./ground { far_edge, whole_inches }
 import ./habit { Reading }
 import ./pictures
 import ./record { Attempt, Record }
@@ -123,6 +124,40 @@ pub fn reviewing(green: Green, stroll: Stroll, shot: Shot) {
     legend("⠒⠒", pictures.contour, "Contours, half an inch apart")
     ui.label("Light is high. Arrows go downhill.", style: muted)
   })
+}
+
+// Each row is level with that foot on the chart.
+pub fn feet_page(green: Green, stroll: Stroll, shot: Shot) {
+  (first, last) = shot.bend_feet()
+  ui.column(height: :fixed(far_edge + 1), () => {
+    heading("Your feet and your ball")
+    legend("*", pictures.bend, "is where the ball bent most")
+    ui.spacer()
+    ui.label("      Out   You felt   Ball met", style: muted)
+    for out in reverse 0..green.length + 1 {
+      felt = side_tilt_words(feet.felt(green, stroll, out))
+      met = side_tilt_words(feet.met(green, shot, out))
+      ui.styled_text(
+        [
+          mark_if(first <= out <= last, "*", pictures.bend),
+          Run { text: " " },
+          mark_if(stroll.tee?.y == out, "T", pictures.tee),
+          Run { text: "{"{out}".pad_start(3)} ft   {felt.pad_end(11)}{met}" },
+        ],
+        wraps: false,
+      )
+    }
+  })
+}
+
+fn mark_if(is_marked: Bool, mark: Str, style: Style) -> Run {
+  if is_marked { Run { text: mark, style } } else { Run { text: " " } }
+}
+
+fn side_tilt_words(tilt: Int?) -> Text {
+  percent = tilt else return "-"
+  if percent == 0 { return "level" }
+  "{if percent < 0 { "left" } else { "right" }} {percent.abs()}%"
 }
 
 pub fn record(record: Record) {

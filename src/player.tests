@@ -101,6 +101,19 @@ pub fn Screen.bend_feet(self) -> (Int, Int) {
   (first, last)
 }
 
+pub data FeetRow { out: Int, felt: Text, met: Text, is_marked: Bool, has_tee: Bool }
+
+// Reads the feet page's rows, from the bottom up.
+pub fn Screen.feet_rows(self) -> List<FeetRow> {
+  @panel().lines().reversed().filter(line => line.contains(" ft   ")).map(line => FeetRow {
+    out: line[3..6].trim().to_int() else panic("no feet in {line}"),
+    felt: line[12..23].trim(),
+    met: line[23..],
+    is_marked: line[0] == '*',
+    has_tee: line[2] == 'T',
+  })
+}
+
 // Returns the style of each sample of a line beside the chart.
 pub fn Screen.legend(self) -> List<tui.Style> {
   @rows.filter(row => row[panel_column].glyph == '⠒').map(row => row[panel_column].style)

@@ -111,6 +111,49 @@ test "she feels the right green after aiming, trying again and moving on" {
   }
 }
 
+fn side_words(percent: Int) -> Text {
+  if percent < 0 { "left {-percent}%" } else if percent > 0 { "right {percent}%" } else { "level" }
+}
+
+test "the feet page recalls what the screen showed on her latest stroll" (
+  number: Number,
+  walk: List<Direction>,
+) {
+  var player = Player(number)
+  _ = player.press("wwwwwwwwwwww\r \rr")
+
+  // For each distance out, this has how far she was from the line and what she was shown.
+  var shown = Map<Int, (Int, Text)>()
+  for key in [""] + walk.first_items(24).map(direction => key_for(direction)) {
+    _ = player.press(key)
+    (panel, feet) = (player.screen().panel(), player.app.stroll.feet)
+    percent = percent_after(panel, "Falls right") - percent_after(panel, "Falls left")
+    if shown.get(feet.y) is some((nearest, _)) and nearest < feet.x.abs() { continue }
+    shown[feet.y] = (feet.x.abs(), side_words(percent))
+  }
+
+  _ = player.press("\r \rf")
+  expect player.screen().feet_rows().map(row => row.felt)
+    == List<Text>.filled_by(player.app.green.length + 1, out => shown.get(out)?.1 else "-")
+}
+
+test "the feet page has this green's tilts along her ball's path" (number: Number, putt: Putt) {
+  green = Green(number)
+  var player = review_of(number, each(putt, green.best))
+  rolled = rolling.roll(green.ground, green.length, player.app.putt)
+  var met = List<Text>()
+  for tick, ball in rolled.path {
+    has_dropped = rolled.is_holed and tick == rolled.path.size - 1
+    if met.size <= green.length and (ball.position.y >= F64(met.size) or has_dropped) {
+      met.push(side_words(surveyed_tilt(green.ground, ball.position).right))
+    }
+  }
+
+  met.grow_to(green.length + 1, "-")
+  expect not player.press("f").contains("…")
+  expect player.screen().feet_rows().map(row => row.met) == met
+}
+
 test "her footprints are where she walked" {
   var player = Player(1)
   _ = player.press("dwwa")

@@ -25,8 +25,10 @@ pub fn Spot.toward(self, direction: Direction) -> Spot {
 // How much the ground falls to her right and ahead of her. Feet can only tell whole percents.
 pub data Tilt { right: Int, forward: Int }
 
-pub fn tilt_at(ground: Ground, spot: Spot) -> Tilt {
-  fall = ground.fall_at(spot.point())
+pub fn tilt_at(ground: Ground, spot: Spot) -> Tilt { tilt_under(ground, spot.point()) }
+
+pub fn tilt_under(ground: Ground, point: Vector) -> Tilt {
+  fall = ground.fall_at(point)
   Tilt { right: whole_percent(fall.x), forward: whole_percent(fall.y) }
 }
 

@@ -4,11 +4,13 @@ import extra/term_ui as ui
 import extra/tui { Key, Style }
 import ./app { App, Stage }
 import ./chart
+import ./green { Green }
 import ./ground { Ground }
 import ./panels
 import ./pictures
 import ./rolling { ticks_per_second }
-import ./stroll { Direction }
+import ./shot { Shot }
+import ./stroll { Direction, Stroll }
 
 const min_columns = 80
 const min_rows = 24
@@ -54,7 +56,7 @@ fn draw(app: App, warning: Text?) {
 }
 
 spec fn may_show(app: App, surveyed: Ground) -> Bool {
-  app.stage is :reviewing(_) and identical(surveyed, app.green.ground)
+  app.stage is :reviewing(_, _) and identical(surveyed, app.green.ground)
 }
 
 // Only the review is given the green. The other stages get its length, and none of its ground.
@@ -63,7 +65,7 @@ fn picture(app: App) -> chart.Chart {
     :walking => pictures.walking(app.green.length, app.stroll)
     :aiming => pictures.aiming(app.green.length, app.stroll, app.putt)
     :rolling(shot, tick) => pictures.rolling(app.green.length, shot.path[..tick + 1])
-    :reviewing(shot) => pictures.reviewing(app.green, app.stroll, shot)
+    :reviewing(shot, _) => pictures.reviewing(app.green, app.stroll, shot)
   }
 }
 
@@ -80,19 +82,20 @@ fn panel(app: App) {
   claim before panels.walking(stroll) { stroll == app.stroll }
   claim before panels.aiming(putt) { putt == app.putt }
   claim before panels.record(record) { identical(record, app.record) }
-  claim before panels.reviewing(green, stroll, shot) {
-    identical(app.stage, :reviewing(shot)) and identical(green, app.green) and stroll == app.stroll
-  }
+  claim before panels.reviewing(green, stroll, shot) { is_under_review(app, green, stroll, shot) }
+
+  claim before panels.feet_page(green, stroll, shot) { is_under_review(app, green, stroll, shot) }
 
   match app.stage {
     :walking => panels.walking(app.stroll)
     :aiming => panels.aiming(app.putt)
     :rolling(shot, _) => panels.rolling(shot.putt)
-    :reviewing(shot) => panels.reviewing(app.green, app.stroll, shot)
+    :reviewing(shot, :usual) => panels.reviewing(app.green, app.stroll, shot)
+    :reviewing(shot, :feet) => panels.feet_page(app.green, app.stroll, shot)
   }
 
-  // The putt is in the record already, which would give away how it ends.
-  if app.stage is not :rolling(_, _) {
+  // A rolling putt is in the record already, which would give away how it ends.
+  if app.stage is :walking | :aiming | :reviewing(_, :usual) {
     ui.column(height: :fill, () => {
       ui.spacer()
       panels.record(app.record)
@@ -100,12 +103,20 @@ fn panel(app: App) {
   }
 }
 
+spec fn is_under_review(app: App, green: Green, stroll: Stroll, shot: Shot) -> Bool {
+  app.stage is :reviewing(struck, _)
+    and identical(shot, struck)
+    and identical(green, app.green)
+    and stroll == app.stroll
+}
+
 fn help(stage: Stage) -> Str {
   match stage {
     :walking => "Arrows walk   t set tee   Enter take aim"
     :aiming => "←→ aim   ↑↓ strength   Space putt   Esc walk on"
     :rolling(_, _) => "Enter skip"
-    :reviewing(_) => "n next green   r try this one again   v watch again"
+    :reviewing(_, :usual) => "n next green   r try this one again   v watch again   f feet page"
+    :reviewing(_, :feet) => "n next green   r try this one again   v watch again   f usual page"
   }
 }
 
@@ -128,10 +139,11 @@ fn handle_keys(edit app: App) {
       if ui.every("roll", 1s * ticks_per_frame / ticks_per_second) { app.roll_on(ticks_per_frame) }
       if ui.is_pressed(:enter) { app.skip_roll() }
     }
-    :reviewing(_) => {
+    :reviewing(_, _) => {
       if ui.is_pressed(:char('n')) { app.next_green() }
       if ui.is_pressed(:char('r')) { app.try_again() }
       if ui.is_pressed(:char('v')) { app.watch_again() }
+      if ui.is_pressed(:char('f')) { app.turn_page() }
     }
   }
 }

@@ -138,7 +138,7 @@ test "a miss can be wider than any aim" {
 test "any putt's review fits on the screen" (number: green.Number, putt: rolling.Putt) {
   var player = Player(number)
   screen = player.press(keys_to_line_up(player.app, putt) + " \r")
-  expect player.app.stage is :reviewing(_) and not screen.contains("…")
+  expect player.app.stage is :reviewing(_, _) and not screen.contains("…")
 }
 
 test "a putt counts as it's struck, but the record is hidden until the ball stops" {
@@ -184,7 +184,7 @@ test "a golfer is told her habit" {
 }
 
 test "whatever she presses, the record has one attempt for each strike" (choices: List<u8>) {
-  keys = ["\r", "\r", " ", " ", escape, "w", "a", "s", "d", "n", "r", "v", "t"]
+  keys = ["\r", "\r", " ", " ", escape, "w", "a", "s", "d", "n", "r", "v", "t", "f"]
   var player = Player(1), outcomes = List<shot.Outcome>()
   for choice in choices.first_items(40) {
     was_aiming = player.app.stage is :aiming
