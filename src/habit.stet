@@ -1,6 +1,7 @@
-// Whether the golfer tends to allow too little curve.
+// Whether the golfer tends to allow too little curve, or to tee the wrong spot.
 import ./green { Number }
 import ./record { Attempt, Record }
+import ./tee { Verdict }
 
 // A habit is judged on her latest reads, so that she can see herself lose it.
 const max_reads = 20
@@ -108,4 +109,32 @@ pub fn habit_in(reads: [Attempt]) -> Habit {
 
 pub fn count_of(reads: [Attempt], wanted: Reading) -> Size {
   reads.count(attempt => reading(attempt) == wanted)
+}
+
+// Returns the way that most of her tees erred, if there's one. A read with no tee is left out.
+pub fn tee_habit_in(reads: [Attempt]) -> Verdict? {
+  spec teed = reads.count(putt => putt.tee is not none)
+  claim every verdict: Verdict {
+    (result == verdict)
+      == (verdict is not :on_it
+        and teed >= 5
+        and 2 * reads.count(putt => putt.tee == verdict) > teed)
+  }
+
+  // She's never told of a habit while half of her tees are on it.
+  claim if 2 * reads.count(putt => putt.tee == Verdict.on_it) >= teed { result is none }
+
+  tees = reads.count(attempt => attempt.tee is not none)
+  if tees < min_reads { return none }
+  for error in [Verdict.early, :late, :aside] {
+    if 2 * count_tees(reads, error) > tees { return error }
+  }
+
+  none
+}
+
+pub fn count_tees(reads: [Attempt], wanted: Verdict) -> Size {
+  claim result == reads.count(putt => putt.tee == wanted)
+
+  reads.count(attempt => attempt.tee == wanted)
 }

@@ -10,7 +10,7 @@ import ./record { Attempt, Record }
 import ./rolling { Putt }
 import ./shot { Outcome, Shot }
 import ./stroll { Spot, Stroll, Tilt, max_steps }
-import ./tee
+import ./tee { Verdict }
 
 // A strength within this many inches of the best one is good pace.
 const pace_tolerance = 6
@@ -127,7 +127,7 @@ pub fn reviewing(green: Green, stroll: Stroll, shot: Shot) {
 }
 
 // Each row is level with that foot on the chart.
-pub fn feet_page(green: Green, stroll: Stroll, shot: Shot) {
+pub fn feet_rows(green: Green, stroll: Stroll, shot: Shot) {
   (first, last) = shot.bend_feet()
   ui.column(height: :fixed(far_edge + 1), () => {
     heading("Your feet and your ball")
@@ -148,6 +148,25 @@ pub fn feet_page(green: Green, stroll: Stroll, shot: Shot) {
       )
     }
   })
+}
+
+pub fn tee_record(record: Record) {
+  claim before habit.count_tees(counted, _) { counted == habit.latest_reads(record) }
+  claim before habit.tee_habit_in(judged) { judged == habit.latest_reads(record) }
+
+  reads = habit.latest_reads(record)
+  ui.label(
+    "On it {habit.count_tees(reads, :on_it)}, early {habit.count_tees(reads, :early)}, "
+      + "late {habit.count_tees(reads, :late)}, aside {habit.count_tees(reads, :aside)}"
+  )
+  ui.label(tee_habit_words(habit.tee_habit_in(reads)))
+}
+
+table tee_habit_words(error: Verdict?) -> Str {
+  some(:early)         => "Habit: you tee too early."
+  some(:late)          => "Habit: you tee too late."
+  some(:aside)         => "Habit: you tee off to the side."
+  some(:on_it) or none => ""
 }
 
 fn mark_if(is_marked: Bool, mark: Str, style: Style) -> Run {

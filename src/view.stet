@@ -82,16 +82,20 @@ fn panel(app: App) {
   claim before panels.walking(stroll) { stroll == app.stroll }
   claim before panels.aiming(putt) { putt == app.putt }
   claim before panels.record(record) { identical(record, app.record) }
+  claim before panels.tee_record(record) { identical(record, app.record) }
   claim before panels.reviewing(green, stroll, shot) { is_under_review(app, green, stroll, shot) }
 
-  claim before panels.feet_page(green, stroll, shot) { is_under_review(app, green, stroll, shot) }
+  claim before panels.feet_rows(green, stroll, shot) { is_under_review(app, green, stroll, shot) }
 
   match app.stage {
     :walking => panels.walking(app.stroll)
     :aiming => panels.aiming(app.putt)
     :rolling(shot, _) => panels.rolling(shot.putt)
     :reviewing(shot, :usual) => panels.reviewing(app.green, app.stroll, shot)
-    :reviewing(shot, :feet) => panels.feet_page(app.green, app.stroll, shot)
+    :reviewing(shot, :feet) => ui.column(() => {
+      panels.feet_rows(app.green, app.stroll, shot)
+      panels.tee_record(app.record)
+    })
   }
 
   // A rolling putt is in the record already, which would give away how it ends.

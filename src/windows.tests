@@ -2,9 +2,11 @@
 import json
 import extra/tui
 import server/scenarios { HostProcess, main_host, read_file, start_command, wait, write_file }
+import ./app { App }
 import ./main
-import ./player { Screen }
+import ./player { Screen, keys_to_line_up }
 import ./record { Record }
+import ./rolling { Putt }
 import ./tee { Verdict }
 
 fn open_window(green: Int) -> HostProcess {
@@ -135,6 +137,77 @@ test "each putt's verdict is saved with it, and outlasts the sitting" with scena
     }
 
     expect saved_tees() == [some(:on_it), some(:early), none, some(:late), some(:aside)]
+  })
+}
+
+// Tees so many feet out on the line, putts, and returns the words on the feet page.
+fn tee_and_putt(window: HostProcess, green: Int, out: Int, putt: Putt) -> Text {
+  window.type_text("w".repeat(out) + "t" + keys_to_line_up(App(green, Record()), putt) + " \rf")
+  wait(1s)
+  expect screen_of(window).contains("Green {green},")
+  panel_of(window)
+}
+
+test "her tees add up to a habit, and still count in her next sitting" with scenarios {
+  scenarios.run(main.main, autostart: false, () => {
+    first = open_window(1)
+    for (green, out, aim, strength, ending) in [
+      (1, 0, 10, 168, "On it 0, early 1, late 0, aside 0"),
+      (2, 0, 18, 192, "On it 0, early 2, late 0, aside 0"),
+      (3, 0, 18, 156, "On it 0, early 3, late 0, aside 0"),
+      (4, 9, -30, 156, "On it 1, early 3, late 0, aside 0"),
+      (5, 9, 16, 162, "On it 2, early 3, late 0, aside 0 Habit: you tee too early."),
+    ] {
+      expect tee_and_putt(first, green, out, Putt { aim, strength }).ends_with(ending)
+      first.type_text("n")
+    }
+
+    first.type_text("q")
+    expect first.wait_for_exit(10s) == 0
+    expect tee_and_putt(open_window(6), 6, 9, Putt { aim: 16, strength: 138 })
+      .ends_with("On it 3, early 3, late 0, aside 0")
+  })
+}
+
+test "the putts in an older record have no tee, and keep their marks" with scenarios {
+  scenarios.run(main.main, autostart: false, () => {
+    old_putts = [
+      `"a":{"green":11,"outcome":"holed","allowed":10,"needed":18}`,
+      `"b":{"green":12,"outcome":"missed_low","allowed":10,"needed":18,"wide":7}`,
+      `"c":{"green":13,"outcome":"short","allowed":10,"needed":18}`,
+      `"d":{"green":14,"outcome":"missed_low","allowed":10,"needed":18,"wide":2}`,
+      `"e":{"green":15,"outcome":"missed_high","allowed":24,"needed":18,"wide":4}`,
+    ]
+
+    opening = `{"attempts":{` + old_putts.join(",")
+    write_file("putts.json", opening + "}}\n")
+    window = open_window(7)
+    expect marks_on(window) == "●▼▼●▲"
+    window.type_text("w".repeat(13) + "s".repeat(7) + "t" + best_on_7)
+    wait(1s)
+    expect panel_of(window).contains("Your record: 6 putts") and marks_on(window) == "●▼▼●▲●"
+    window.type_text("f")
+    wait(1s)
+    expect panel_of(window).ends_with("On it 1, early 0, late 0, aside 0")
+    expect read_file("putts.json") is some(saved) and saved.starts_with(opening + ",")
+  })
+}
+
+test "two windows that tee one green at once count just the tee that's saved first" with scenarios {
+  scenarios.run(main.main, autostart: false, () => {
+    windows = [open_window(7), open_window(7)]
+    simulate(only: [], () => {
+      windows[0].type_text("t" + best_on_7 + "f")
+      windows[1].type_text("wwwwwt" + best_on_7 + "f")
+      wait(1m)
+    })
+
+    tees = saved_tees().filter(tee => tee is not none)
+    expect tees.size == 2 and tees.has(some(:early)) and tees.has(some(:on_it))
+    counts = if tees[0] == some(:early) { "On it 0, early 1" } else { "On it 1, early 0" }
+    for window in windows {
+      expect panel_of(window).ends_with("{counts}, late 0, aside 0")
+    }
   })
 }
 

@@ -32,10 +32,14 @@ fn main() {
   wait_for(terminal, edit screen, "20 steps left")
   terminal.add("w".bytes)
   wait_for(terminal, edit screen, "19 steps left")
+  terminal.add("t".bytes)
+  wait_for(terminal, edit screen, "Your tee is set")
   terminal.add("\r ".bytes)
   wait_for(terminal, edit screen, "Rolling")
   wait_for(terminal, edit screen, "Bent most")
   wait_for(terminal, edit screen, "Your record: 1 putt")
+  terminal.add("f".bytes)
+  wait_for(terminal, edit screen, "On it 0, early 1, late 0, aside 0")
   terminal.add("q".bytes)
 
   // Read to the end, since it can't end while the terminal's buffer is full.
