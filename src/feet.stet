@@ -28,6 +28,14 @@ pub fn felt(green: Green, stroll: Stroll, out: Int) -> Int? {
   stood = stroll.footprints + [stroll.feet]
   var nearest: Size? = none
   for at, spot in stood {
+    invariant if nearest is some(best) {
+      best < at and stood[best].y == out and every other in 0..at {
+        stood[other].y != out or (stood[best].x.abs(), other) <= (stood[other].x.abs(), best)
+      }
+    } else {
+      every other in 0..at { stood[other].y != out }
+    }
+
     if spot.y != out { continue }
     if nearest is some(best) and stood[best].x.abs() < spot.x.abs() { continue }
     nearest = at

@@ -124,6 +124,13 @@ pub fn tee_habit_in(reads: [Attempt]) -> Verdict? {
   // She's never told of a habit while half of her tees are on it.
   claim if 2 * reads.count(putt => putt.tee == Verdict.on_it) >= teed { result is none }
 
+  // No two verdicts can both have over half.
+  prove count_tees(reads, :on_it)
+      + count_tees(reads, :early)
+      + count_tees(reads, :late)
+      + count_tees(reads, :aside)
+    == teed
+
   tees = reads.count(attempt => attempt.tee is not none)
   if tees < min_reads { return none }
   for error in [Verdict.early, :late, :aside] {

@@ -103,6 +103,8 @@ pub fn rolling(putt: Putt) {
 }
 
 pub fn reviewing(green: Green, stroll: Stroll, shot: Shot) {
+  claim before tee.judge(spot, rolled) { stroll.tee == spot and identical(rolled, shot) }
+
   ui.column(() => {
     heading(shot.outcome.title)
     ui.label(finish_words(green, shot))
@@ -128,6 +130,11 @@ pub fn reviewing(green: Green, stroll: Stroll, shot: Shot) {
 
 // Each row is level with that foot on the chart.
 pub fn feet_rows(green: Green, stroll: Stroll, shot: Shot) {
+  claim before feet.felt(walked_on, walk, _) { identical(walked_on, green) and walk == stroll }
+  claim before feet.met(rolled_on, rolled, _) {
+    identical(rolled_on, green) and identical(rolled, shot)
+  }
+
   (first, last) = shot.bend_feet()
   ui.column(height: :fixed(far_edge + 1), () => {
     heading("Your feet and your ball")
