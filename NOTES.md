@@ -45,5 +45,6 @@
 - "You felt" is what she felt that far toward the cup on this stroll, or "-" if she never stood there. Of several such spots it takes the nearest to the straight line, and on a tie the latest.
 - "Ball met" is the tilt where her ball first got that far toward the cup, rounded as her feet would, or "-" if it never did. A ball that drops just before the cup's row is taken where it dropped.
 - The feet page ends by counting her tees on the same first putts as her habit of curve, leaving out those with no tee. If it counts five or more, and over half are early, it tells her of that habit. The same goes for late and for aside.
+- Which tee was the first on a green goes by the order of saving too. So until a failed save is made good, a window can count a tee on a green that she had played in another.
 - If a save fails, she's warned and can play on. It's tried again at the next putt and at the end, and the program exits with 1 if that last try fails.
 - If the record's file is damaged or can't be created, the program says so, changes nothing and doesn't start.

@@ -1,6 +1,6 @@
 # Reading Greens by Foot
 
-A practice green in your terminal. Walk around a putt and feel the slope underfoot, commit to an aim and a strength, and only then see the contours. The review marks the stretch that bent the ball most, and says whether you teed it. Its feet page sets what you felt beside what the ball met, and your record shows whether you habitually allow too little curve.
+A practice green in your terminal. Walk around a putt and feel the slope underfoot, commit to an aim and a strength, and only then see the contours. The review marks the stretch that bent the ball most, and says whether you teed it. Its feet page sets what you felt beside what the ball met, and your record shows whether you habitually allow too little curve, or tee the wrong spot.
 
     stet build
     tmp/main                                  # starts on the first green that you haven't played
@@ -32,6 +32,10 @@ Each proof is about the calls that return, so none says that a ball stops or tha
 - **An honest review.** A putt is holed just when its roll drops, and short just when it neither drops nor gets level with the cup. Any other is low just when it first draws level on the side that the ground at the cup falls to, and otherwise high. Curve is counted toward the uphill side.
 - **Your read.** A miss that draws level with the cup allowed too little curve just when it was aimed with over two inches less than the best putt and passed over two inches wide on the low side. The same goes for too much and the high side. A miss that was saved without its width counts as wide. A short putt goes by its aim alone, and a holed one is never blamed. The advice is never "Too little curve" for a high miss, or "Too much curve" for a low one. Rounding to whole inches, the rest of its words, and putting it and the marks on the screen are only tested.
 - **Your habit** is judged on your first putts on your last 20 greens. You're told that you allow too little curve only if most of those were low or short, with less curve than the best putt. You're always told if there are at least five, and two in three allowed too little. The same goes for too much, with high in place of low. Putting the verdict into words is only tested.
+- **Your tee** goes in where you stand, only during the stroll, and costs no step. It stays there until you move it or have a fresh stroll, which has none. Setting it changes neither what you feel nor the putt that you've lined up, and a putt's mark doesn't depend on its tee.
+- **The tee's verdict** is early just if it's short of the stretch's first whole foot, and otherwise late just if it's past the last. It's on it just if it's between those and within a foot of the stretch. A strike records the verdict for where the tee then stood, and saving keeps it as it does the rest of the attempt. Rounding the stretch to whole feet, drawing the T and the verdict's words are only tested.
+- **The feet page.** What you felt at a distance is this green's tilt at a spot where you stood that far out on this stroll: the nearest to the line, and on a tie the latest. There's none just if you never stood that far out. What the ball met is the same green's tilt where it first got that far, or for the cup's row where it dropped. A review always opens on its usual page. Rounding the tilts, and putting them and the marks in their rows, are only tested.
+- **Your habit of teeing** is judged on the same first putts as your habit of curve, so only a green's first putt in your record can count. It's found just if at least five of them had a tee, and over half of those erred the same way. Putting it and the counts into words is only tested.
 
 ## What's checked at run time
 Each green is checked as it's made, and another layout is drawn if it fails. It has to be no steeper than 4.5% at any whole foot, and be holed by its best putt, with 10 to 48 inches of curve toward the uphill side of the cup and 3 to 21 inches to spare. It's proved that no green gets by without meeting those. That one is always found is only tested.
@@ -43,6 +47,6 @@ Each green is checked as it's made, and another layout is drawn if it fails. It 
 - That greens are gentle between the whole feet too, that every ball stops, and when a ball drops.
 - That a green and a putt stay the same from one version to the next.
 - Finding the stretch that bent the ball most.
-- The keys, and the words of the review and the record, including how wide a short putt stopped and that its line fits.
-- That a putt keeps its mark in later sittings, and that a record from before widths were saved still opens.
+- The keys, and the words of the review and the record, including how wide a short putt stopped and that its line fits, and that the stroll's hint and the feet page fit.
+- That a putt keeps its mark and its tee's verdict in later sittings, and that a record from before widths or tees were saved still opens.
 - That ids are new, reading the record's file, and saving with several windows at once, crashes and a failing disk.
