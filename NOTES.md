@@ -1,7 +1,7 @@
 # Notes
 
 ## Open questions
-- Should "Bent most from A to B ft out" count feet toward the cup, as the tee and the feet page do? It has always given the straight distance from the ball, and still does. The two differ on a very wide putt. On green 117, 72 in right at 14 ft prints 13 to 15 ft for a stretch that's 11 to 13 ft toward the cup. So a tee that's on it, 11 ft out and 6 ft right, is "2 ft too early", and the feet page marks only row 13.
+- Should coming back to a green that she left without putting give her 20 new steps? It does, since she arrives as on any green, and rule 5 is taken to limit each stroll. So with `]` and `[` she can feel the whole green before a putt that still counts as her first read, as she already could by quitting.
 
 ## Rules that must always hold
 1. **Same ground.** The tilt I feel, the roll of my ball and the contours in the review all come from the same ground.
@@ -16,6 +16,8 @@
 10. **A tee is judged once.** My tee is judged where it stood when I struck, and keeps that verdict in every sitting and window. One set on a green that I've already played is never counted.
 11. **A tee is free.** Setting a tee tells me nothing about the ground, and costs no step. It changes no roll, outcome or mark.
 12. **An honest feet page.** "You felt" shows only what my feet really showed on that stroll, and "Ball met" comes from the ground that my ball rolled on.
+13. **Leafing leaves no trace.** Leafing through the greens puts nothing in my record, and takes nothing out.
+14. **Same number, same green.** A green has the same ground and the same cup, however I came to it.
 
 ## Other rules
 - She feels the tilt across and along the line, each to the nearest whole percent. A step is one foot, and one that would leave the green is refused and costs nothing.
@@ -34,12 +36,15 @@
 - A habit is judged on her first putt on each of her last 20 greens, once she has played 5. It has to show on more than half of them, and twice as often as its opposite.
 - Her record outlasts a sitting.
 - Putts from several windows are in the order that they were saved. A window takes in the others' putts whenever it saves one of its own.
-- Trying a green again gives a fresh stroll, and counts in the record but not toward a habit. She can't move on from a green without putting, and then goes to the lowest number that has no putt in this window's record.
+- Trying a green again gives a fresh stroll, and counts in the record but not toward a habit. Moving on from a review goes to the lowest number that has no putt in this window's record.
+- During the stroll, even with no steps left, she can leaf to the green whose number is one higher or one lower, played or not. She arrives with a fresh stroll, and the straight putt that suits its distance lined up. Leafing below green 1 or above 9223372036854775807 changes nothing.
+- A green that she leaves without putting is still unplayed, and her first putt on it counts toward her habits.
 - The stretch that bent the ball most is the three feet of its path whose turn moved it farthest off its line by the time it reached the cup.
 - She has one tee, which is optional. During the stroll she can set it or move it to where she stands, even with no steps left. Every fresh stroll starts with none, and going back from aiming keeps it.
 - The chart shows the tee as T while she strolls, aims and reviews, unless she, the ball or the cup cover it. The flag doesn't cover it, and nor does the ○ where the ball started. The stroll's panel says that it's set, even while she stands on it.
-- The review prints "Bent most from A to B ft out", and her tee is N ft toward the cup, ignoring left and right, and negative behind the ball. The verdict is the first of these that applies: no tee, A − N ft too early if N is under A, N − B ft too late if N is over B, off to the side if it's over a foot from the marked stretch, and otherwise on it.
-- Her record keeps whether each putt's tee was on it, early, late or aside. A putt that was saved before there were tees has none.
+- The review prints "Bent most from A to B ft out". A and B are how far toward the cup that stretch begins and ends, ignoring left and right, each to the nearest whole foot.
+- Her tee is N ft toward the cup, counted the same way, and negative behind the ball. The verdict is the first of these that applies: no tee, A − N ft too early if N is under A, N − B ft too late if N is over B, off to the side if it's over a foot from the marked stretch, and otherwise on it.
+- Her record keeps whether each putt's tee was on it, early, late or aside. A putt that was saved before there were tees has none, and a verdict that was saved when A and B were straight distances from the ball stays as it is.
 - The feet page takes the place of everything beside the chart. A review always opens on its usual page, even after she watches the putt again.
 - The feet page has a row for each whole foot from the cup down to 0, with two side tilts. Rows A to B have a *, and her tee's row has a T. A tee behind the ball or beyond the cup has no row.
 - "You felt" is what she felt that far toward the cup on this stroll, or "-" if she never stood there. Of several such spots it takes the nearest to the straight line, and on a tie the latest.
