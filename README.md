@@ -10,7 +10,7 @@ It needs a terminal of at least 80 by 24, with a font that has Braille dots. The
 
 | Stage | Keys |
 |-|-|
-| Stroll, for up to 20 steps | Arrows walk, `t` pushes a tee in where you think the ball will bend most, and Enter takes aim. |
+| Stroll, for up to 20 steps | Arrows walk, `t` pushes a tee in where you think the ball will bend most, and Enter takes aim. `]` and `[` leaf to the green whose number is one higher or one lower. |
 | Aim | ← and → aim, ↑ and ↓ set the strength, and Space putts. Esc goes back to any steps that you have left. |
 | Roll | Enter skips to the review. |
 | Review | `n` goes to the next green, `r` tries this one again, and `v` watches the putt again. `f` turns to the feet page, and back. |

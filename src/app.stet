@@ -10,6 +10,12 @@ import ./stroll { Direction, Stroll, tilt_at }
 // What's beside the chart in the review.
 pub type Page = usual | feet
 
+// Which way she leafs through the greens, and what that adds to her green's number.
+pub table Way | change: Int {
+  lower       | -1
+  higher      | 1
+}
+
 // While the ball rolls, `tick` is how far along its path the screen has got.
 pub type Stage = walking | aiming | rolling(Shot, tick: Size) | reviewing(Shot, Page)
 
@@ -21,9 +27,9 @@ pub type App {
   pub readonly stage: Stage = :walking,
   pub readonly record: Record,
 }
-  // She's on the green that its number stands for, and only moving on changes that.
+  // She's on the green that its number stands for, and only moving on or leafing changes that.
   claim identical(@green, Green.new(@green.number))
-  claim every method except [next_green] { identical(@green, old @green) }
+  claim every method except [next_green, leaf] { identical(@green, old @green) }
 
   // What she feels is this green's tilt where she stands.
   claim @stroll.felt == tilt_at(@green.ground, @stroll.feet)
@@ -41,21 +47,24 @@ pub type App {
     if @stage is :reviewing(_, :feet) { old @stage is :reviewing(_, :feet) }
   }
 
-  // Only a strike ends the stroll, and until then she pays a step for each foot and gets none back.
+  // Only a strike takes her past the stroll and the aim. Until then, for as long as she stays on
+  // this green, she pays a step for each foot and gets none back.
   claim every method except [strike] {
     if (old self).is_before_putt() { @is_before_putt() }
   }
   claim every method {
-    if (old self).is_before_putt() {
+    if (old self).is_before_putt() and @green.number == old @green.number {
       (old @stroll).steps_left() - @stroll.steps_left()
         == (@stroll.feet.x - old @stroll.feet.x).abs() + (@stroll.feet.y - old @stroll.feet.y).abs()
     }
   }
 
   // Her tee stays where she set it until she has a fresh stroll.
-  claim every method except [set_tee, try_again, next_green] { @stroll.tee == old @stroll.tee }
+  claim every method except [set_tee, try_again, next_green, leaf] {
+    @stroll.tee == old @stroll.tee
+  }
 
-  // Walking, aiming, watching again and moving on all leave the record as it is.
+  // Walking, aiming, watching again, leafing and moving on all leave the record as it is.
   claim every method except [strike, catch_up] { identical(@record, old @record) }
 
 spec fn App.is_before_putt(self) -> Bool { @stage is :walking | :aiming }
@@ -200,6 +209,13 @@ pub fn App.next_green(edit self) {
   }
 
   if @stage is :reviewing(_, _) { self = App.new(@record.first_unplayed_green(), @record) }
+}
+
+// Leaves the stroll for the green with a neighboring number, if there is one.
+pub fn App.leaf(edit self, way: Way) {
+  if @stage is not :walking { return }
+  number = @green.number.checked_add(way.change) else return
+  if number >= 1 { self = App.new(number, @record) }
 }
 
 // Takes in the putts that she has played in other windows.

@@ -116,7 +116,7 @@ spec fn is_under_review(app: App, green: Green, stroll: Stroll, shot: Shot) -> B
 
 fn help(stage: Stage) -> Str {
   match stage {
-    :walking => "Arrows walk   t set tee   Enter take aim"
+    :walking => "Arrows walk   t set tee   Enter take aim   [ ] leaf through greens"
     :aiming => "←→ aim   ↑↓ strength   Space putt   Esc walk on"
     :rolling(_, _) => "Enter skip"
     :reviewing(_, :usual) => "n next green   r try this one again   v watch again   f feet page"
@@ -133,6 +133,8 @@ fn handle_keys(edit app: App) {
   match app.stage {
     :walking => {
       if ui.is_pressed(:char('t')) { app.set_tee() }
+      if ui.is_pressed(:char('[')) { app.leaf(:lower) }
+      if ui.is_pressed(:char(']')) { app.leaf(:higher) }
       if ui.is_pressed(:enter) { app.take_aim() }
     }
     :aiming => {

@@ -184,7 +184,7 @@ test "a golfer is told her habit" {
 }
 
 test "whatever she presses, the record has one attempt for each strike" (choices: List<u8>) {
-  keys = ["\r", "\r", " ", " ", escape, "w", "a", "s", "d", "n", "r", "v", "t", "f"]
+  keys = ["\r", "\r", " ", " ", escape, "w", "a", "s", "d", "n", "r", "v", "t", "f", "[", "]"]
   var player = Player(1), outcomes = List<shot.Outcome>()
   for choice in choices.first_items(40) {
     was_aiming = player.app.stage is :aiming

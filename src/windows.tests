@@ -211,6 +211,36 @@ test "two windows that tee one green at once count just the tee that's saved fir
   })
 }
 
+test "a window that leafs leaves the file alone, while another saves a putt" with scenarios {
+  scenarios.run(main.main, autostart: false, () => {
+    (leafer, putter) = (open_window(1), open_window(2))
+    simulate(only: [], () => {
+      leafer.type_text("\r \rrwt]]][")
+      putter.type_text(one_putt)
+      wait(1m)
+    })
+
+    saved = read_file("putts.json")
+    expect screen_of(leafer).contains("Green 3,") and putts_by_green() == [1, 1, 0]
+    leafer.type_text("wwt[[]q")
+    expect leafer.wait_for_exit(10s) == 0 and read_file("putts.json") == saved
+  })
+}
+
+test "a putt that couldn't be saved isn't lost by leafing away from its green" with scenarios {
+  scenarios.run(main.main, autostart: false, () => {
+    window = open_window(1)
+    main_host().set_disk_fault(:full)
+    window.type_text(one_putt + "]")
+    wait(1s)
+    expect screen_of(window).contains("Green 2,") and screen_of(window).contains("isn't saved")
+
+    main_host().set_disk_fault(:ok)
+    window.type_text("]q")
+    expect window.wait_for_exit(10s) == 0 and putts_by_green() == [1, 0, 0]
+  })
+}
+
 test "a putt that couldn't be saved is saved later, once" with scenarios {
   scenarios.run(main.main, autostart: false, () => {
     window = open_window(1)

@@ -30,6 +30,10 @@ fn main() {
   terminal = Exec.stream(child, :input) else panic("it has no terminal")
   var screen = tui.Pane.new(80, 24, 0)
   wait_for(terminal, edit screen, "20 steps left")
+  terminal.add("]]".bytes)
+  wait_for(terminal, edit screen, "Green 3,")
+  terminal.add("[[".bytes)
+  wait_for(terminal, edit screen, "Green 1,")
   terminal.add("w".bytes)
   wait_for(terminal, edit screen, "19 steps left")
   terminal.add("t".bytes)
