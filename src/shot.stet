@@ -110,13 +110,13 @@ fn heading(ball: Ball) -> Vector { ball.velocity.normalize_or_zero() }
 
 pub fn Shot.bend_path(self) -> [Ball] { @path[@bend.first..@bend.last + 1] }
 
-// Returns how many whole feet from the ball's start that stretch begins and ends.
+// Returns how many whole feet toward the cup that stretch begins and ends.
 pub fn Shot.bend_feet(self) -> (Int, Int) {
   (whole_feet_out(@path[@bend.first]), whole_feet_out(@path[@bend.last]))
 }
 
 fn whole_feet_out(ball: Ball) -> Int {
-  ball.position.length().round().to_int() else panic("the ball stays near the green")
+  ball.position.y.round().to_int() else panic("the ball stays near the green")
 }
 
 // Returns whether someone who stood at this point would have felt the stretch that bent the ball.

@@ -122,8 +122,7 @@ test "any tee's verdict follows from the feet that the review prints" (
   _ = player.press(keys_to_line_up(player.app, each(putt, player.app.green.best)) + " \r")
   (first, last) = player.screen().bend_feet()
   stretch = Shot(Green(number), player.app.putt).bend_path().map(ball => ball.position)
-  expect "{first} {last}"
-    == "{stretch[0].length().to_fixed(0)} {stretch[stretch.size - 1].length().to_fixed(0)}"
+  expect "{first} {last}" == "{stretch[0].y.to_fixed(0)} {stretch[stretch.size - 1].y.to_fixed(0)}"
   expect player.verdict()
     == if y < first {
       "Your tee was {first - y} ft too early."
@@ -136,12 +135,20 @@ test "any tee's verdict follows from the feet that the review prints" (
     }
 }
 
-// NOTES.md asks the owner about this.
-test "a tee goes by the printed feet even where a wide putt's stretch lies nearer" {
+test "a wide putt's stretch is counted toward the cup, as her tee is" {
   var player = Player(117)
   _ = player.press("w".repeat(11) + "d".repeat(6) + "t")
-  _ = player.press(keys_to_line_up(player.app, Putt { aim: 72, strength: 168 }) + " \r")
+  screen = player.press(keys_to_line_up(player.app, Putt { aim: 72, strength: 168 }) + " \r")
   expect Shot(Green(117), player.app.putt).is_at_bend(vec2(6.0, 11.0))
-  expect player.screen().bend_feet() == (13, 15)
-  expect player.verdict() == "Your tee was 2 ft too early."
+  expect screen.contains("Bent most from 11 to 13 ft out")
+  expect player.verdict() == "Your tee was on it. Well chosen."
+  _ = player.press("f")
+  expect player.screen().feet_rows().filter(row => row.is_marked).map(row => row.out)
+    == [11, 12, 13]
+}
+
+test "each end of the stretch is rounded to the nearest foot toward the cup" {
+  (number, aim, strength, feet) = each((2, 18, 192, (8, 12)), (7, 14, 150, (3, 6)))
+  expect Green(number).best == Putt { aim, strength }
+  expect review_of(number, Putt { aim, strength }).screen().bend_feet() == feet
 }

@@ -193,6 +193,22 @@ test "the putts in an older record have no tee, and keep their marks" with scena
   })
 }
 
+test "a verdict that was saved when the stretch was counted another way is kept" with scenarios {
+  scenarios.run(main.main, autostart: false, () => {
+    // The version before saved this for the same tee and the same putt as she plays here.
+    old_putt = `{"green":117,"outcome":"short","allowed":-72,"needed":18,"tee":"early"}`
+    opening = `{"attempts":{"a":` + old_putt
+    write_file("putts.json", opening + "}}\n")
+    window = open_window(117)
+    keys = keys_to_line_up(App(117, Record()), Putt { aim: 72, strength: 168 })
+    window.type_text("w".repeat(11) + "d".repeat(6) + "t" + keys + " \rf")
+    wait(1s)
+    expect panel_of(window).ends_with("On it 0, early 1, late 0, aside 0")
+    expect saved_tees() == [some(:early), some(:on_it)]
+    expect read_file("putts.json") is some(saved) and saved.starts_with(opening + ",")
+  })
+}
+
 test "two windows that tee one green at once count just the tee that's saved first" with scenarios {
   scenarios.run(main.main, autostart: false, () => {
     windows = [open_window(7), open_window(7)]
