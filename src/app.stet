@@ -72,7 +72,7 @@ spec fn App.is_before_putt(self) -> Bool { @stage is :walking | :aiming }
 pub fn App.new(number: Number, take record: Record) -> App {
   claim result.green.number == number and identical(result.record, record)
   claim result.stage is :walking and result.stroll.steps_left() == 20
-  claim result.stroll.tee is none
+  claim result.stroll.feet.x == 0 and result.stroll.feet.y == 0 and result.stroll.tee is none
 
   // The putt that's lined up for her tells her nothing but the distance.
   claim result.putt == Putt { aim: 0, strength: (result.green.length + 1) * 12 }
@@ -213,6 +213,14 @@ pub fn App.next_green(edit self) {
 
 // Leaves the stroll for the green with a neighboring number, if there is one.
 pub fn App.leaf(edit self, way: Way) {
+  // During the stroll she arrives as on any green, unless she's at that end of the numbers already.
+  spec next = old @green.number + if way is :higher { 1 } else { -1 }
+  claim if old @stage is :walking and 1 <= next <= 9223372036854775807 {
+    @green.number == next and identical(self, App.new(@green.number, old @record))
+  } else {
+    identical(self, old self)
+  }
+
   if @stage is not :walking { return }
   number = @green.number.checked_add(way.change) else return
   if number >= 1 { self = App.new(number, @record) }

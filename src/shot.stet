@@ -112,6 +112,9 @@ pub fn Shot.bend_path(self) -> [Ball] { @path[@bend.first..@bend.last + 1] }
 
 // Returns how many whole feet toward the cup that stretch begins and ends.
 pub fn Shot.bend_feet(self) -> (Int, Int) {
+  claim @path[@bend.first].position.y.round().to_int() == result.0
+  claim @path[@bend.last].position.y.round().to_int() == result.1
+
   (whole_feet_out(@path[@bend.first]), whole_feet_out(@path[@bend.last]))
 }
 
