@@ -20,26 +20,26 @@ It needs a terminal of at least 80 by 24, with a font that has Braille dots. The
 Each putt is saved as you strike it, in `greens/record.json` under `$XDG_STATE_HOME`, or else `%LOCALAPPDATA%` or `~/.local/state`. Delete that file between sittings to start afresh.
 
 ## What's proved
-Each proof is about the calls that return, so none says that a ball stops or that the program can't panic.
+The proofs are about what the program works out. They don't cover which key does what, rounding to whole inches and percents, or how an answer is worded and drawn, unless a rule below says so. Those are only tested. Nor do they say that a ball always stops, or that the program can't crash.
 
-- **Same ground.** The tilt that you feel is taken from the green you're on, where you stand. The ball that you watch and review is the putt that you lined up, rolled on that green. Every height and slope that the review looks up is that green's. Working out a slope and drawing it are only tested.
-- **Same putt, same path.** Your green is always the one that its number stands for, however you came to it, and only moving on or leafing changes it. The compiler checks that a green depends on nothing but its number, and a roll on nothing but the ground, the cup, the aim and the strength.
-- **Counted once.** A strike adds exactly one attempt to the end of the record, with that green's number, your aim, the outcome of the ball that then rolls and how wide it passed. That relies on its random id being new. Only a strike takes you past your stroll and your aiming, the four counts add up to the number of putts, and walking, aiming, watching again, leafing and moving on leave the record alone.
-- **Saving.** What a save writes keeps every attempt that it read from the file, in order, and adds just those that the file lacked. No other code uses files, except to make the record's folder. A window that takes in other windows' putts keeps its own, and follows the file's order. That a save happens, and reaches the disk, is only tested.
-- **No peeking.** Before the putt, the picture of the green depends only on the cup's distance, your stroll, the tilt where you stand and the putt that you've lined up, which on a new green starts out straight and set by the distance alone. Nothing on the screen looks up a height or a slope until the review. That the words give nothing else away is only tested.
-- **A limited stroll.** A stroll has 20 steps. Each moves you one foot, and until you putt or leave that green, nothing else spends one or gives one back. A stroll isn't kept, so leafing away and back gives you a new one, as starting the program again does. A step that you have left is refused only at the green's edge, whose shape is only tested.
-- **Leafing** during the stroll takes you to the green whose number is one higher or one lower, however many steps you have left. You arrive at the ball, with 20 steps, no footprints, no tee, the straight putt for that distance and the same record. Past the first or the last number, or outside the stroll, it changes nothing. Which key goes which way, and finding the lowest unplayed green for `n`, are only tested.
-- **Choosing the best putt.** Your putt and the best one keep to the same steps of aim and strength, and each move changes yours by one step, up to its limits.
-- **An honest review.** A putt is holed just when its roll drops, and short just when it neither drops nor gets level with the cup. Any other is low just when it first draws level on the side that the ground at the cup falls to, and otherwise high. Curve is counted toward the uphill side.
-- **Your read.** A miss that draws level with the cup allowed too little curve just when it was aimed with over two inches less than the best putt and passed over two inches wide on the low side. The same goes for too much and the high side. A miss that was saved without its width counts as wide. A short putt goes by its aim alone, and a holed one is never blamed. The advice is never "Too little curve" for a high miss, or "Too much curve" for a low one. Rounding to whole inches, the rest of its words, and putting it and the marks on the screen are only tested.
-- **Your habit** is judged on your first putts on your last 20 greens. You're told that you allow too little curve only if most of those were low or short, with less curve than the best putt. You're always told if there are at least five, and two in three allowed too little. The same goes for too much, with high in place of low. Putting the verdict into words is only tested.
-- **Your tee** goes in where you stand, only during the stroll, and costs no step. It stays there until you move it or have a fresh stroll, which has none. Setting it changes neither what you feel nor the putt that you've lined up, and a putt's mark doesn't depend on its tee.
-- **The tee's verdict** is early just if it's short of the stretch's first whole foot, and otherwise late just if it's past the last. It's on it just if it's between those and within a foot of the stretch. A strike records the verdict for where the tee then stood, and saving keeps it as it does the rest of the attempt. Those feet are how far toward the cup the stretch's ends are, each rounded to a whole foot. Printing them, drawing the T and the verdict's words are only tested.
-- **The feet page.** What you felt at a distance is this green's tilt at a spot where you stood that far out on this stroll: the nearest to the line, and on a tie the latest. There's none just if you never stood that far out. What the ball met is the same green's tilt where it first got that far, or for the cup's row where it dropped. A review always opens on its usual page. Rounding the tilts, and putting them and the marks in their rows, are only tested.
-- **Your habit of teeing** is judged on the same first putts as your habit of curve, so only a green's first putt in your record can count. It's found just if at least five of them had a tee, and over half of those erred the same way. Putting it and the counts into words is only tested.
+- **Same ground.** The tilt that you feel, the roll of your ball and the review's heights and slopes all come from the green you're on. The tilt is taken where you stand, and the ball is the putt that you lined up. Working out a slope from the ground is only tested.
+- **Same putt, same path.** A green depends only on its number, however you came to it. A roll depends only on the green, the aim and the strength. Only moving on or leafing changes your green.
+- **Counted once.** Each strike adds exactly one putt to the end of your record, with its green, your aim, its outcome, how wide it passed and your tee's verdict. That relies on each putt's random id being new. You can't get to a roll or a review without striking, the four counts add up to the number of putts, and nothing else that you do in that window changes the record.
+- **Saving.** A save keeps every putt that it read from the file, in order, and adds just those that the file lacked. A window that takes in other windows' putts keeps its own, and follows the file's order. Nothing else uses files, except to make the record's folder. That a save happens, and reaches the disk, is only tested.
+- **No peeking.** Before the putt, the picture depends only on the cup's distance, your stroll, the tilt where you stand and the putt that you've lined up. On a new green that putt is straight, and set by the distance alone. The screen looks up no height or slope until the review. That the words give nothing else away is only tested.
+- **A limited stroll.** A stroll has 20 steps of one foot. Until you putt or leave the green, only walking spends a step, and nothing gives one back. A step that you have left is refused only at the green's edge, whose shape is only tested. The limit is on each stroll, so leafing away and back gives you 20 more, as starting the program again does.
+- **Leafing** during the stroll takes you to the green whose number is one higher or one lower, even with no steps left. You arrive at the ball, with 20 steps, no footprints, no tee, the straight putt for that distance and the same record. Past the first or the last number, or outside the stroll, it changes nothing. Finding the lowest unplayed green for `n` is only tested.
+- **You can always line up the best putt.** Your aim and strength change by one step at a time, up to their limits, and the best putt is on those same steps.
+- **An honest review.** A putt is holed exactly when the ball drops, and short exactly when it neither drops nor gets level with the cup. Any other is low if it first draws level on the cup's downhill side, and otherwise high. Curve is counted toward the cup's uphill side.
+- **Your read.** A low miss allowed too little curve exactly when you aimed with over two inches less than the best putt, and it passed over two inches wide. A high miss allowed too much in the same way. A miss that was saved without its width counts as wide. A short putt goes by its aim alone, and a holed one is never blamed. The advice never says "Too little curve" for a high miss, or "Too much curve" for a low one.
+- **Your habit** is judged on your first putt on each of the last 20 greens that were new to your record. You're told that you allow too little curve only if most of those were low or short, with less curve than the best putt. You're always told if there are at least five, and two in three are counted as too little, though that counting is only tested. The same goes for too much, with high in place of low.
+- **Your tee** goes in where you stand, only during the stroll, and costs no step. It stays there until you move it or start a fresh stroll, which has none. It doesn't change what you feel, the putt that you've lined up or that putt's mark.
+- **The tee's verdict** goes by A and B in "Bent most from A to B ft out", which are how far toward the cup that stretch begins and ends, to the nearest foot. A tee short of A is early, and one past B is late. Any other is on it if it's within a foot of the stretch, and otherwise off to the side. Finding the stretch, and which part of the ball's path it covers, are only tested.
+- **The feet page.** "You felt" is this green's tilt where you stood that far out on this stroll, and is blank only if you never did. Of several such spots it takes the nearest to the straight line, and on a tie the latest. That you can't add spots by walking after the putt is neither proved nor tested. "Ball met" is this green's tilt where the ball first got that far, or on the cup's row where it dropped. A review always opens on its usual page.
+- **Your habit of teeing** is judged on the same first putts as your habit of curve. You're told of one exactly when at least five of them had a tee, and over half of those tees erred the same way.
 
 ## What's checked at run time
-Each green is checked as it's made, and another layout is drawn if it fails. It has to be no steeper than 4.5% at any whole foot, and be holed by its best putt, with 10 to 48 inches of curve toward the uphill side of the cup and 3 to 21 inches to spare. It's proved that no green gets by without meeting those. That one is always found is only tested.
+Each green is checked as it's made, and another layout is drawn if it fails. It has to be no steeper than 4.5% at any whole foot, and its best putt has to drop. That putt needs 10 to 48 inches of curve toward the cup's uphill side, and a pace that would take it 3 to 21 inches past. It's proved that no green skips these checks. That every number has a layout that passes them is only tested.
 
 ## What's only tested
 - That the slope, the roll and the heights agree. Tests compare the tilt and the ball's energy with the heights.
