@@ -2,15 +2,12 @@
 import extra/term_ui as ui
 import ./app { App }
 import ./green { Number }
-import ./player { Player, keys_to_line_up }
+import ./player { Player }
 import ./rolling { Putt }
 import ./stroll
 
 const escape = "\x1b"
 const highest = 9223372036854775807
-
-// Strikes the putt from the stroll, and skips to its review.
-fn Player.play(edit self, putt: Putt) -> Text { @press(keys_to_line_up(@app, putt) + " \r") }
 
 test "] takes her to the next number with a fresh stroll, and her putt counts there" {
   var player = Player(3)

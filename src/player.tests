@@ -41,10 +41,12 @@ pub fn review_of(number: green.Number, putt: rolling.Putt) -> Player {
   player
 }
 
-// Plays the green's best putt from the stroll, and skips to its review.
-pub fn Player.play_best(edit self) -> Text {
-  @press(keys_to_line_up(@app, @app.green.best) + " \r")
+// Strikes the putt from the stroll, and skips to its review.
+pub fn Player.play(edit self, putt: rolling.Putt) -> Text {
+  @press(keys_to_line_up(@app, putt) + " \r")
 }
+
+pub fn Player.play_best(edit self) -> Text { @play(@app.green.best) }
 
 pub data Cell { glyph: Char, style: tui.Style }
 
@@ -128,6 +130,11 @@ pub fn Screen.at(self, point: Vector) -> Cell {
 // Returns each point at which the chart has a T.
 pub fn Screen.tees(self) -> List<Vector> {
   cell_centers().filter(center => @at(center).glyph == 'T')
+}
+
+// Returns each point at which the chart has a footprint.
+pub fn Screen.footprints(self) -> List<Vector> {
+  cell_centers().filter(center => @at(center).glyph == '"')
 }
 
 // Returns the point at the middle of each of the chart's cells.

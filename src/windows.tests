@@ -243,6 +243,28 @@ test "a window that leafs leaves the file alone, while another saves a putt" wit
   })
 }
 
+test "a stroll is kept in its own window, and for that sitting alone" with scenarios {
+  scenarios.run(main.main, autostart: false, () => {
+    (first, second) = (open_window(3), open_window(4))
+    simulate(only: [], () => {
+      first.type_text("w".repeat(10) + "s".repeat(10) + "]")
+      second.type_text("[www\r \r")
+      wait(1m)
+    })
+
+    // Her putt on green 4 brings in the other window's putt on green 3, which ended only its
+    // stroll.
+    first.type_text(one_putt + "[")
+    wait(1s)
+    expect screen_of(first).contains("Green 3,") and screen_of(first).contains(" 0 steps left")
+    expect screen_of(first).contains("Your record: 2 putts")
+    expect screen_of(open_window(3)).contains("20 steps left")
+
+    first.type_text("q")
+    expect first.wait_for_exit(10s) == 0 and screen_of(open_window(3)).contains("20 steps left")
+  })
+}
+
 test "a putt that couldn't be saved isn't lost by leafing away from its green" with scenarios {
   scenarios.run(main.main, autostart: false, () => {
     window = open_window(1)

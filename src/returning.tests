@@ -1,0 +1,58 @@
+// Coming back to a green whose stroll she left.
+import ./player { Player, keys_to_line_up }
+import ./rolling { Putt }
+
+const escape = "\x1b"
+const out_and_back = "wwwwwwwwwwssssssssss"
+
+test "each green that she leaves keeps its steps and its footprints" {
+  var player = Player(3)
+  _ = player.press(out_and_back)
+  footprints = player.screen().footprints()
+  away = player.press("]")
+  expect away.contains("Green 4,") and away.contains("20 steps left")
+
+  back = player.press("ww[")
+  expect back.contains("Green 3,") and back.contains(" 0 steps left")
+  expect footprints.size == 10 and player.screen().footprints() == footprints
+
+  again = player.press("]")
+  expect again.contains("Green 4,") and again.contains("18 steps left")
+  expect again.contains("Your record: 0 putts")
+}
+
+test "she comes back to her spot, her tee and her putt, until she strikes it" {
+  var player = Player(3)
+  _ = player.press("wwwwwt" + keys_to_line_up(player.app, Putt { aim: 18, strength: 156 }) + escape)
+  expect player.press("]]][[[").contains("15 steps left")
+  words = player.screen().panel_words()
+  expect words.contains("Falls left 3%") and words.contains("Uphill 2%")
+  expect words.contains("Your tee is set")
+
+  aiming = player.press("\r")
+  expect aiming.contains("18 in right of the cup") and aiming.contains("▼ 13 ft on level ground")
+  expect player.press(" \r").contains("Your tee was on it. Well chosen.")
+  expect player.screen().panel().lines()[0] == "Holed"
+  _ = player.press("f")
+  expect player.screen().feet_rows().filter(row => row.felt != "-").map(row => row.out)
+    == [0, 1, 2, 3, 4, 5]
+
+  expect player.press("n").contains("Green 1,")
+  fresh = player.press("]]")
+  expect fresh.contains("Green 3,") and fresh.contains("20 steps left")
+  expect player.screen().footprints() == [] and player.screen().tees() == []
+  expect not fresh.contains("Your tee is set")
+}
+
+test "a second try is kept too, and n comes back to a stroll as leafing does" {
+  var player = Player(1)
+  holing = Putt { aim: 18, strength: 192 }
+  _ = player.press(out_and_back + "]")
+  expect player.play(holing).contains("It's in the cup!")
+  retry = player.press("rwww[]")
+  expect retry.contains("Green 2,") and retry.contains("17 steps left")
+
+  expect player.play(holing).contains("It's in the cup!")
+  next = player.press("n")
+  expect next.contains("Green 1,") and next.contains(" 0 steps left")
+}
