@@ -5,7 +5,7 @@ import ./ground { is_on_green }
 import ./record { Attempt, Record }
 import ./rolling { Aim, Putt, Strength }
 import ./shot { Outcome, Shot }
-import ./stroll { Direction, Stroll, tilt_at }
+import ./stroll { Direction, Spot, Stroll, tilt_at }
 
 // What's beside the chart in the review.
 pub type Page = usual | feet
@@ -47,15 +47,19 @@ pub type App {
     if @stage is :reviewing(_, :feet) { old @stage is :reviewing(_, :feet) }
   }
 
-  // Only a strike takes her past the stroll and the aim. Until then, for as long as she stays on
-  // this green, she pays a step for each foot and gets none back.
+  // Only a strike takes her past the stroll and the aim.
   claim every method except [strike] {
     if (old self).is_before_putt() { @is_before_putt() }
   }
+
+  // Until she putts on a green, she pays a step for each foot that she moves there and gets none
+  // back, wherever she goes in between.
   claim every method {
-    if (old self).is_before_putt() and @green.number == old @green.number {
-      (old @stroll).steps_left() - @stroll.steps_left()
-        == (@stroll.feet.x - old @stroll.feet.x).abs() + (@stroll.feet.y - old @stroll.feet.y).abs()
+    every number: Number {
+      spec before = (old self).stroll_on(number)
+      spec after = @stroll_on(number)
+      (number == old @green.number and (old self).is_before_putt() and not @is_before_putt())
+        or steps_taken(after) - steps_taken(before) == feet_between(place(before), place(after))
     }
   }
 
@@ -68,6 +72,17 @@ pub type App {
   claim every method except [strike, catch_up] { identical(@record, old @record) }
 
 spec fn App.is_before_putt(self) -> Bool { @stage is :walking | :aiming }
+
+// The stroll that she has begun on this green and hasn't ended with a putt.
+spec fn App.stroll_on(self, number: Number) -> Stroll? {
+  if number == @green.number and @is_before_putt() { @stroll } else { none }
+}
+
+// With no stroll begun, she has all of her steps and will start at the ball.
+spec fn steps_taken(stroll: Stroll?) -> Int { stroll?.footprints.size else 0 }
+spec fn place(stroll: Stroll?) -> Spot { stroll?.feet else Spot { x: 0, y: 0 } }
+
+spec fn feet_between(from: Spot, to: Spot) -> Int { (to.x - from.x).abs() + (to.y - from.y).abs() }
 
 pub fn App.new(number: Number, take record: Record) -> App {
   claim result.green.number == number and identical(result.record, record)

@@ -1,6 +1,7 @@
 // Coming back to a green whose stroll she left.
 import ./player { Player, keys_to_line_up }
 import ./rolling { Putt }
+import ./stroll { Direction, Stroll }
 
 const escape = "\x1b"
 const out_and_back = "wwwwwwwwwwssssssssss"
@@ -55,4 +56,67 @@ test "a second try is kept too, and n comes back to a stroll as leafing does" {
   expect player.play(holing).contains("It's in the cup!")
   next = player.press("n")
   expect next.contains("Green 1,") and next.contains(" 0 steps left")
+}
+
+type Feet = Int where 1 <= it <= 12
+
+// Each of these begins and ends in a stroll.
+type Deed =
+  | walk(Direction, Feet)
+  | set_tee
+  | line_up(Direction)
+  | leaf_lower
+  | leaf_higher
+  | putt_and_try_again
+  | putt_and_move_on
+
+table key_for(direction: Direction) -> Str {
+  :forward => "w"
+  :back    => "s"
+  :left    => "a"
+  :right   => "d"
+}
+
+fn keys_for(deed: Deed) -> Text {
+  match deed {
+    :walk(direction, feet) => key_for(direction).repeat(feet)
+    :set_tee => "t"
+    :line_up(direction) => "\r" + key_for(direction) + escape
+    :leaf_lower => "["
+    :leaf_higher => "]"
+    :putt_and_try_again => "\r \rr"
+    :putt_and_move_on => "\r \rn"
+  }
+}
+
+fn Player.stance(self) -> (Stroll, Putt) { (@app.stroll, @app.putt) }
+
+test "wherever she goes, a green is as she left it and has 20 steps between putts" (
+  deeds: List<Deed>,
+) {
+  var player = Player(2), last_seen = Map<Int, (Stroll, Putt)>(), walked = Map<Int, Int>()
+
+  // She ends by looking in on the greens around her.
+  tour = List.filled(3, Deed.leaf_lower) + List.filled(6, Deed.leaf_higher)
+  for deed in deeds.first_items(30) + tour {
+    for key in keys_for(deed).char_list() {
+      (here, feet) = (Int(player.app.green.number), player.app.stroll.feet)
+      _ = player.press("{key}")
+      if key == ' ' {
+        last_seen.swap_remove(here)
+        walked.swap_remove(here)
+      }
+
+      if player.app.stage is not :walking { continue }
+      now = Int(player.app.green.number)
+      if now != here {
+        expect player.stance() == (last_seen.get(now) else Player(now).stance())
+      } else if deed is :walk(_, _) and player.app.stroll.feet != feet {
+        walked.increment(now)
+      }
+
+      last_seen[now] = player.stance()
+      expect player.app.stroll.steps_left() == 20 - (walked.get(now) else 0) >= 0
+    }
+  }
 }
