@@ -1,14 +1,14 @@
 # Notes
 
 ## Open questions
-- Should coming back to a green that she left without putting give her 20 new steps? It does, since she arrives as on any green, and rule 5 is taken to limit each stroll. So with `]` and `[` she can feel the whole green before a putt that still counts as her first read, as she already could by quitting.
+None.
 
 ## Rules that must always hold
 1. **Same ground.** The tilt I feel, the roll of my ball and the contours in the review all come from the same ground.
 2. **Same putt, same path.** The same aim and strength on the same green always roll the same way.
 3. **Counted once.** Every putt I strike is in my record exactly once, as holed, missed high, missed low or short. Quitting, watching it again or playing in two windows doesn't change that. It stays there with the outcome that it had, even if an older version saved it.
 4. **No peeking.** Until I've struck the ball, I see nothing of the ground but the rough tilt where I stand.
-5. **A limited stroll.** I never get more steps than the stroll allows, and never lose one without moving.
+5. **A limited stroll.** In one window, I never take more than 20 steps on a green without putting there, wherever I go in between. I never lose a step without moving.
 6. **A fair green.** Every green is gentle, and can be holed with an aim and a strength that I can choose.
 7. **An honest review.** A miss is called high only on the uphill side of the cup, and I'm told that I habitually allow too little curve only if I mostly do.
 8. **Never sent the wrong way.** A putt that missed high is never said to have too little curve, and one that missed low is never said to have too much, in its review or toward my habit.
@@ -37,7 +37,9 @@
 - Her record outlasts a sitting.
 - Putts from several windows are in the order that they were saved. A window takes in the others' putts whenever it saves one of its own.
 - Trying a green again gives a fresh stroll, and counts in the record but not toward a habit. Moving on from a review goes to the lowest number that has no putt in this window's record.
-- During the stroll, even with no steps left, she can leaf to the green whose number is one higher or one lower, played or not. She arrives with a fresh stroll, and the straight putt that suits its distance lined up. Leafing below green 1 or above 9223372036854775807 changes nothing.
+- During the stroll, even with no steps left, she can leaf to the green whose number is one higher or one lower, played or not. Leafing below green 1 or above 9223372036854775807 changes nothing.
+- A stroll that she leaves without putting is kept in that window, on every green and on a second try too. When she comes back, by leafing or by moving on, she has the same spot, steps, footprints, tee and lined-up putt. Only her putt on that green in that window ends it.
+- On a green with no kept stroll she arrives with a fresh one, and the straight putt that suits its distance lined up.
 - A green that she leaves without putting is still unplayed, and her first putt on it counts toward her habits.
 - The stretch that bent the ball most is the three feet of its path whose turn moved it farthest off its line by the time it reached the cup.
 - She has one tee, which is optional. During the stroll she can set it or move it to where she stands, even with no steps left. Every fresh stroll starts with none, and going back from aiming keeps it.

@@ -17,6 +17,8 @@ It needs a terminal of at least 80 by 24, with a font that has Braille dots. The
 
 `wasd` and `hjkl` work as arrows, and `q` quits.
 
+A stroll that you leave without putting is kept in that window. Come back by `[`, `]` or `n`, and you have the same spot, steps, footprints, tee and lined-up putt. A putt ends that stroll, and quitting or opening another window gives you a fresh one.
+
 Each putt is saved as you strike it, in `greens/record.json` under `$XDG_STATE_HOME`, or else `%LOCALAPPDATA%` or `~/.local/state`. Delete that file between sittings to start afresh.
 
 ## What's proved
@@ -27,13 +29,14 @@ The proofs are about what the program works out. They don't cover which key does
 - **Counted once.** Each strike adds exactly one putt to the end of your record, with its green, your aim, its outcome, how wide it passed and your tee's verdict. That relies on each putt's random id being new. You can't get to a roll or a review without striking, the four counts add up to the number of putts, and nothing else that you do in that window changes the record.
 - **Saving.** A save keeps every putt that it read from the file, in order, and adds just those that the file lacked. A window that takes in other windows' putts keeps its own, and follows the file's order. Nothing else uses files, except to make the record's folder. That a save happens, and reaches the disk, is only tested.
 - **No peeking.** Before the putt, the picture depends only on the cup's distance, your stroll, the tilt where you stand and the putt that you've lined up. On a new green that putt is straight, and set by the distance alone. The screen looks up no height or slope until the review. That the words give nothing else away is only tested.
-- **A limited stroll.** A stroll has 20 steps of one foot. Until you putt or leave the green, only walking spends a step, and nothing gives one back. A step that you have left is refused only at the green's edge, whose shape is only tested. The limit is on each stroll, so leafing away and back gives you 20 more, as starting the program again does.
-- **Leafing** during the stroll takes you to the green whose number is one higher or one lower, even with no steps left. You arrive at the ball, with 20 steps, no footprints, no tee, the straight putt for that distance and the same record. Past the first or the last number, or outside the stroll, it changes nothing. Finding the lowest unplayed green for `n` is only tested.
+- **A limited stroll.** A stroll has 20 steps of one foot. In one window, until you putt on that green, only walking there spends a step and nothing gives one back, wherever you go in between. A step that you have left is refused only at the green's edge, whose shape is only tested.
+- **Your stroll is kept.** A green that you leave without putting keeps your spot, steps, footprints, tee and lined-up putt, whatever you do on the others. You get them back when you return, by leafing or by `n`. On a green that you haven't strolled, or where a putt ended your last stroll, you arrive at the ball with 20 steps, no footprints, no tee and the straight putt for that distance.
+- **Leafing** during the stroll takes you to the green whose number is one higher or one lower, even with no steps left. It leaves your record as it is. Past the first or the last number, or outside the stroll, it changes nothing. Finding the lowest unplayed green for `n` is only tested.
 - **You can always line up the best putt.** Your aim and strength change by one step at a time, up to their limits, and the best putt is on those same steps.
 - **An honest review.** A putt is holed exactly when the ball drops, and short exactly when it neither drops nor gets level with the cup. Any other is low if it first draws level on the cup's downhill side, and otherwise high. Curve is counted toward the cup's uphill side.
 - **Your read.** A low miss allowed too little curve exactly when you aimed with over two inches less than the best putt, and it passed over two inches wide. A high miss allowed too much in the same way. A miss that was saved without its width counts as wide. A short putt goes by its aim alone, and a holed one is never blamed. The advice never says "Too little curve" for a high miss, or "Too much curve" for a low one.
 - **Your habit** is judged on your first putt on each of the last 20 greens that were new to your record. You're told that you allow too little curve only if most of those were low or short, with less curve than the best putt. You're always told if there are at least five, and two in three are counted as too little, though that counting is only tested. The same goes for too much, with high in place of low.
-- **Your tee** goes in where you stand, only during the stroll, and costs no step. It stays there until you move it or start a fresh stroll, which has none. It doesn't change what you feel, the putt that you've lined up or that putt's mark.
+- **Your tee** goes in where you stand, only during the stroll, and costs no step. It stays there for the rest of that stroll unless you move it, and a fresh stroll has none. It doesn't change what you feel, the putt that you've lined up or that putt's mark.
 - **The tee's verdict** goes by A and B in "Bent most from A to B ft out", which are how far toward the cup that stretch begins and ends, to the nearest foot. A tee short of A is early, and one past B is late. Any other is on it if it's within a foot of the stretch, and otherwise off to the side. Finding the stretch, and which part of the ball's path it covers, are only tested.
 - **The feet page.** "You felt" is this green's tilt where you stood that far out on this stroll, and is blank only if you never did. Of several such spots it takes the nearest to the straight line, and on a tie the latest. That you can't add spots by walking after the putt is neither proved nor tested. "Ball met" is this green's tilt where the ball first got that far, or on the cup's row where it dropped. A review always opens on its usual page.
 - **Your habit of teeing** is judged on the same first putts as your habit of curve. You're told of one exactly when at least five of them had a tee, and over half of those tees erred the same way.

@@ -19,23 +19,39 @@ pub table Way | change: Int {
 // While the ball rolls, `tick` is how far along its path the screen has got.
 pub type Stage = walking | aiming | rolling(Shot, tick: Size) | reviewing(Shot, Page)
 
-// `putt` is the one that she's lining up.
+// A stroll, and the putt that she had lined up on it.
+data Visit { stroll: Stroll, putt: Putt }
+
+fn Visit.new(green: Green) -> Visit {
+  Visit { stroll: Stroll.new(green.ground), putt: green.level_putt() }
+}
+
+// `putt` is the one that she's lining up. `kept` has each other green that she left without
+// putting.
 pub type App {
   pub readonly green: Green,
   pub readonly stroll: Stroll,
   pub readonly putt: Putt,
   pub readonly stage: Stage = :walking,
   pub readonly record: Record,
+  kept: Map<Number, Visit> = Map(),
 }
   // She's on the green that its number stands for, and only moving on or leafing changes that.
   claim identical(@green, Green.new(@green.number))
-  claim every method except [next_green, leaf] { identical(@green, old @green) }
+  claim every method except [next_green, leaf, go_to] { identical(@green, old @green) }
 
   // What she feels is this green's tilt where she stands.
   claim @stroll.felt == tilt_at(@green.ground, @stroll.feet)
 
   // Her putt keeps to the same steps as the best one, so the keys can always take her there.
   claim is_on_steps(@putt)
+
+  // The same goes for each stroll that she has left, and none is kept for the green that she's on.
+  claim every number, visit in @kept {
+    number != @green.number
+      and visit.stroll.felt == tilt_at(Green.new(number).ground, visit.stroll.feet)
+      and is_on_steps(visit.putt)
+  }
 
   // The ball that she watches and reviews is the putt that she lined up, rolled on this green.
   claim if @stage is :rolling(shot, _) | :reviewing(shot, _) {
@@ -56,15 +72,22 @@ pub type App {
   // back, wherever she goes in between.
   claim every method {
     every number: Number {
-      spec before = (old self).stroll_on(number)
-      spec after = @stroll_on(number)
+      spec before = (old self).visit_to(number)
+      spec after = @visit_to(number)
       (number == old @green.number and (old self).is_before_putt() and not @is_before_putt())
         or steps_taken(after) - steps_taken(before) == feet_between(place(before), place(after))
     }
   }
 
-  // Her tee stays where she set it until she has a fresh stroll.
-  claim every method except [set_tee, try_again, next_green, leaf] {
+  // A green that she leaves keeps her whole stroll and her putt, whatever she does on the others.
+  claim every method {
+    every number: Number {
+      number == @green.number or @visit_to(number) == (old self).visit_to(number)
+    }
+  }
+
+  // Her tee stays where she set it until she has another stroll.
+  claim every method except [set_tee, try_again, next_green, leaf, go_to] {
     @stroll.tee == old @stroll.tee
   }
 
@@ -73,27 +96,47 @@ pub type App {
 
 spec fn App.is_before_putt(self) -> Bool { @stage is :walking | :aiming }
 
-// The stroll that she has begun on this green and hasn't ended with a putt.
-spec fn App.stroll_on(self, number: Number) -> Stroll? {
-  if number == @green.number and @is_before_putt() { @stroll } else { none }
+// What she has begun on this green, and hasn't ended with a putt.
+spec fn App.visit_to(self, number: Number) -> Visit? {
+  if number == @green.number and @is_before_putt() {
+    Visit { stroll: @stroll, putt: @putt }
+  } else {
+    @kept.get(number)
+  }
+}
+
+// She's strolling this green as she left it, or else as if she had started on it.
+spec fn App.has_arrived_from(self, before: App) -> Bool {
+  @stage is :walking
+    and if before.visit_to(@green.number) is some(visit) {
+      @stroll == visit.stroll and @putt == visit.putt
+    } else {
+      @is_fresh()
+    }
+}
+
+// She's at the ball with all of her steps, and the putt that's lined up for her tells her nothing
+// but the distance.
+spec fn App.is_fresh(self) -> Bool {
+  @stroll.feet == Spot { x: 0, y: 0 }
+    and @stroll.steps_left() == 20
+    and @stroll.tee is none
+    and @putt == Putt { aim: 0, strength: (@green.length + 1) * 12 }
 }
 
 // With no stroll begun, she has all of her steps and will start at the ball.
-spec fn steps_taken(stroll: Stroll?) -> Int { stroll?.footprints.size else 0 }
-spec fn place(stroll: Stroll?) -> Spot { stroll?.feet else Spot { x: 0, y: 0 } }
+spec fn steps_taken(visit: Visit?) -> Int { visit?.stroll.footprints.size else 0 }
+spec fn place(visit: Visit?) -> Spot { visit?.stroll.feet else Spot { x: 0, y: 0 } }
 
 spec fn feet_between(from: Spot, to: Spot) -> Int { (to.x - from.x).abs() + (to.y - from.y).abs() }
 
 pub fn App.new(number: Number, take record: Record) -> App {
   claim result.green.number == number and identical(result.record, record)
-  claim result.stage is :walking and result.stroll.steps_left() == 20
-  claim result.stroll.feet.x == 0 and result.stroll.feet.y == 0 and result.stroll.tee is none
-
-  // The putt that's lined up for her tells her nothing but the distance.
-  claim result.putt == Putt { aim: 0, strength: (result.green.length + 1) * 12 }
+  claim result.stage is :walking and result.is_fresh() and result.kept.is_empty()
 
   green = Green.new(number)
-  App { green, stroll: Stroll.new(green.ground), putt: green.level_putt(), record }
+  Visit { stroll, putt } = Visit.new(green)
+  App { green, stroll, putt, record }
 }
 
 // While she aims, left and right move the aim, and forward and back change the strength.
@@ -218,27 +261,40 @@ pub fn App.try_again(edit self) {
 
 pub fn App.next_green(edit self) {
   claim if old @stage is :reviewing(_, _) {
-    identical(self, App.new(@record.first_unplayed_green(), @record))
+    @green.number == @record.first_unplayed_green() and @has_arrived_from(old self)
   } else {
     identical(self, old self)
   }
 
-  if @stage is :reviewing(_, _) { self = App.new(@record.first_unplayed_green(), @record) }
+  if @stage is :reviewing(_, _) { @go_to(@record.first_unplayed_green()) }
 }
 
 // Leaves the stroll for the green with a neighboring number, if there is one.
 pub fn App.leaf(edit self, way: Way) {
-  // During the stroll she arrives as on any green, unless she's at that end of the numbers already.
+  // During the stroll she always gets there, unless she's at that end of the numbers already.
   spec next = old @green.number + if way is :higher { 1 } else { -1 }
   claim if old @stage is :walking and 1 <= next <= 9223372036854775807 {
-    @green.number == next and identical(self, App.new(@green.number, old @record))
+    @green.number == next and @has_arrived_from(old self)
   } else {
     identical(self, old self)
   }
 
   if @stage is not :walking { return }
   number = @green.number.checked_add(way.change) else return
-  if number >= 1 { self = App.new(number, @record) }
+  if number >= 1 { @go_to(number) }
+}
+
+// Keeps the stroll that she's on, unless a putt has ended it, and takes up any that she left there.
+fn App.go_to(edit self, number: Number) {
+  claim @green.number == number and @has_arrived_from(old self)
+
+  if @stage is :walking | :aiming {
+    @kept[@green.number] = Visit { stroll: @stroll, putt: @putt }
+  }
+
+  green = Green.new(number)
+  visit = @kept.swap_remove(number) else Visit.new(green)
+  (@green, @stroll, @putt, @stage) = (green, visit.stroll, visit.putt, :walking)
 }
 
 // Takes in the putts that she has played in other windows.

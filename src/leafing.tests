@@ -85,23 +85,27 @@ test "her first putt on a green that she had strolled and left counts toward bot
   _ = player.play_best()
   expect player.screen().marks() == "●"
   _ = player.press("f")
-  expect player.screen().panel_words().ends_with("On it 0, early 1, late 0, aside 0")
+  expect player.screen().panel_words().ends_with("On it 1, early 0, late 0, aside 0")
 }
 
-test "leafing to a green is the same as starting on it with her record" (
+test "leafing to a green that she hasn't strolled is the same as starting on it with her record" (
   number: Number,
   goes_higher: List<Bool>,
 ) {
-  var player = Player(number), expected: Int = number
+  var player = Player(number), expected: Int = number, strolled = Set<Int>()
   _ = player.press("wt\rddw \rr")
   record = copy player.app.record
   for is_higher in goes_higher.first_items(6) {
     if expected == if is_higher { highest } else { 1 } { continue }
+    strolled.add(expected)
     expected += if is_higher { 1 } else { -1 }
     _ = player.press("wdt\raas{escape}")
     _ = player.press(if is_higher { "]" } else { "[" })
     var started = Player { app: App(expected, record), session: ui.Session.new((80, 24)) }
-    expect player.app == started.app and player.screen() == started.screen()
+    expect player.app.green == started.app.green and player.app.record == record
+    if strolled.has(expected) { continue }
+    expect player.app.stroll == started.app.stroll and player.app.putt == started.app.putt
+    expect player.screen() == started.screen()
   }
 }
 
