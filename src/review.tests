@@ -128,6 +128,27 @@ test "a short putt says how wide it stopped, unless that rounds to nothing" {
     == ["Short", "It stopped 1 ft 2 in short."]
 }
 
+// The high side of both greens is the right.
+test "a short putt that stopped on the other side from her aim's error doesn't judge her line" {
+  (number, aim, strength, finish) = each(
+    (27, 22, 126, "3 in left, and 1 in short."),
+    (5, 12, 36, "2 in right, and 9 ft 6 in short."),
+  )
+  var player = review_of(number, Putt { aim, strength })
+  expect player.verdict()
+    == Verdict { outcome: "Short", finish, advice: "Too soft to judge the line.", marks: "●" }
+}
+
+test "a short putt that stopped on neither side still goes by its aim" {
+  var player = review_of(27, Putt { aim: 26, strength: 126 })
+  expect player.verdict() == Verdict {
+    outcome: "Short",
+    finish: "It stopped 3 in short.",
+    advice: "Too much curve, good pace.",
+    marks: "▲",
+  }
+}
+
 fn panel_for(record: Record) -> Text {
   var player = Player { app: App(99, record), session: ui.Session.new((80, 24)) }
   player.screen().panel_words()

@@ -120,6 +120,27 @@ test "a record that doesn't say how wide her misses were takes them to be wide" 
   })
 }
 
+test "a short putt keeps the mark that it had, whichever version saved it" with scenarios {
+  scenarios.run(main.main, autostart: false, () => {
+    keys = keys_to_line_up(App(27, Record()), Putt { aim: 22, strength: 126 }) + " \r"
+
+    // The version before saved this for the same putt.
+    opening = `{"attempts":{"a":{"green":27,"outcome":"short","allowed":22,"needed":18}`
+    is_in_record = each(false, true)
+    if is_in_record { write_file("putts.json", opening + "}}\n") }
+
+    first = open_window(27)
+    first.type_text(keys)
+    wait(1s)
+    mark = if is_in_record { "▲" } else { "●" }
+    expect marks_on(first) == mark and screen_of(first).contains("Too soft to judge the line.")
+    first.type_text("q")
+    expect first.wait_for_exit(10s) == 0 and marks_on(open_window(1)) == mark
+    expect read_file("putts.json") is some(saved)
+      and saved.starts_with(opening + ",") == is_in_record
+  })
+}
+
 fn saved_tees() -> List<Verdict?> {
   record = json.decode<Record>(read_file("putts.json") else panic("there's no record"))
   record.attempts.map((_, attempt) => attempt.tee)
