@@ -1,6 +1,8 @@
 // Whether the golfer tends to allow too little curve, or to tee the wrong spot.
-import ./green { Number }
+import ./green { Green, Number }
 import ./record { Attempt, Record }
+import ./shot { Shot }
+import ./stroll { Spot }
 import ./tee { Verdict }
 
 // A habit is judged on her latest reads, so that she can see herself lose it.
@@ -40,6 +42,12 @@ pub fn reading(attempt: Attempt) -> Reading {
     :missed_high if error > 0 and not is_near => :too_much
     else => :about_right
   }
+}
+
+// However a putt fails to drop, its mark never sends her farther to the side where it ended.
+pub proof fn no_mark_sends_her_the_wrong_way(green: Green, shot: Shot, teed: Spot?) {
+  claim if shot.ended_low(green) { reading(Attempt.new(green, shot, teed)) is not :too_much }
+  claim if shot.ended_high(green) { reading(Attempt.new(green, shot, teed)) is not :too_little }
 }
 
 pub proof fn a_tee_changes_no_mark(attempt: Attempt) {

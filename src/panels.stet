@@ -224,9 +224,9 @@ fn habit_words(reads: [Attempt]) -> Text {
 fn advice(green: Green, shot: Shot) -> Text {
   claim before habit.reading(judged) { judged == Attempt.new(green, shot) }
 
-  // The words never send her farther the way that she missed.
-  claim if shot.outcome is :missed_high { not result.starts_with("Too little curve") }
-  claim if shot.outcome is :missed_low { not result.starts_with("Too much curve") }
+  // The words never send her farther to the side where the ball ended.
+  claim if shot.ended_high(green) { not result.starts_with("Too little curve") }
+  claim if shot.ended_low(green) { not result.starts_with("Too much curve") }
 
   if shot.outcome is :holed { return "Well read." }
   reading = habit.reading(Attempt.new(green, shot))

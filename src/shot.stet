@@ -60,6 +60,20 @@ spec fn is_below_cup(green: Green, ball: Ball) -> Bool {
   (ball.position.x > 0.0 and fall_to_right > 0.0) or (ball.position.x < 0.0 and fall_to_right < 0.0)
 }
 
+// Whether the ball missed on the cup's downhill side, or stopped short there by an inch or more.
+pub spec fn Shot.ended_low(self, green: Green) -> Bool {
+  @outcome is :missed_low or (@outcome is :short and @inches_uphill_at_rest(green) <= -1)
+}
+
+pub spec fn Shot.ended_high(self, green: Green) -> Bool {
+  @outcome is :missed_high or (@outcome is :short and @inches_uphill_at_rest(green) >= 1)
+}
+
+pub spec fn Shot.inches_uphill_at_rest(self, green: Green) -> Int {
+  right = whole_inches(@path[@path.size - 1].position.x)
+  if green.ground.fall_at(rolling.cup_at(green.length)).x > 0.0 { -right } else { right }
+}
+
 // A ball that runs over the very center of the cup counts as high, since it didn't fall away.
 fn outcome_of(green: Green, rolled: Roll) -> Outcome {
   claim (result is :holed) == rolled.is_holed
