@@ -11,7 +11,7 @@ None.
 5. **A limited stroll.** In one window, I never take more than 20 steps on a green without putting there, wherever I go in between. I never lose a step without moving.
 6. **A fair green.** Every green is gentle, and can be holed with an aim and a strength that I can choose.
 7. **An honest review.** A miss is called high only on the uphill side of the cup, and I'm told that I habitually allow too little curve only if I mostly do.
-8. **Never sent the wrong way.** A putt that missed high is never said to have too little curve, and one that missed low is never said to have too much, in its review or toward my habit.
+8. **Never sent the wrong way.** A putt that missed high is never said to have too little curve, and one that missed low is never said to have too much, in its review or toward my habit. The same goes for a new putt that stops short on the high side or the low.
 9. **A habit is told.** If I've played five greens or more, and two in three of my latest reads are ▼, I'm told of that habit. The same goes for ▲.
 10. **A tee is judged once.** My tee is judged where it stood when I struck, and keeps that verdict in every sitting and window. One set on a green that I've already played is never counted.
 11. **A tee is free.** Setting a tee tells me nothing about the ground, and costs no step. It changes no roll, outcome or mark.
@@ -31,8 +31,10 @@ None.
 - Any other miss is high or low by the side on which it first draws level with the cup. Dead center counts as high.
 - The high side is the one that's uphill at the cup itself. So a ball that passes beyond a crest can be high though it's lower than the cup, and the same goes for low beyond a hollow.
 - A miss that draws level with the cup allowed too little curve (▼) just if it was aimed with over 2 in less than the best putt, and passed over 2 in wide on the low side. It allowed too much (▲) just if it was aimed with over 2 in more, and passed over 2 in wide on the high side. How wide it passed is the whole inches that the review prints.
-- Any other such miss is ●, and is "Good line, too firm.", "Good line, too soft." or "Very nearly." A short putt is ▼ or ▲ if it was aimed over 2 in from the best putt, and a holed one is ●.
-- A putt has the same mark in its review, in the row of marks and in the habit, in every sitting. A miss that was saved without its width is taken to have passed over 2 in wide, on the side that its outcome names.
+- Any other such miss is ●, and is "Good line, too firm.", "Good line, too soft." or "Very nearly." A holed putt is ●.
+- A short putt is ▼ if it was aimed with over 2 in less than the best putt, unless it stopped on the high side. It's ▲ if it was aimed with over 2 in more, unless it stopped on the low side. In those two cases it's ●, and is "Too soft to judge the line." whatever its strength.
+- A short putt stopped on a side if it's 1 in or more to that side of the cup, rounded as the review prints it. That holds in the rough too, where the review prints no inches.
+- A putt has the same mark in its review, in the row of marks and in the habit, in every sitting. A miss that was saved without its width is taken to have passed over 2 in wide, on the side that its outcome names. A short putt that was saved without where it stopped goes by its aim alone.
 - A habit is judged on her first putt on each of her last 20 greens, once she has played 5. It has to show on more than half of them, and twice as often as its opposite.
 - Her record outlasts a sitting.
 - Putts from several windows are in the order that they were saved. A window takes in the others' putts whenever it saves one of its own.

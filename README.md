@@ -26,7 +26,7 @@ The proofs are about what the program works out. They don't cover which key does
 
 - **Same ground.** The tilt that you feel, the roll of your ball and the review's heights and slopes all come from the green you're on. The tilt is taken where you stand, and the ball is the putt that you lined up. Working out a slope from the ground is only tested.
 - **Same putt, same path.** A green depends only on its number, however you came to it. A roll depends only on the green, the aim and the strength. Only moving on or leafing changes your green.
-- **Counted once.** Each strike adds exactly one putt to the end of your record, with its green, your aim, its outcome, how wide it passed and your tee's verdict. That relies on each putt's random id being new. You can't get to a roll or a review without striking, the four counts add up to the number of putts, and nothing else that you do in that window changes the record.
+- **Counted once.** Each strike adds exactly one putt to the end of your record, with its green, your aim, its outcome, how wide it passed or stopped, and your tee's verdict. That relies on each putt's random id being new. You can't get to a roll or a review without striking, the four counts add up to the number of putts, and nothing else that you do in that window changes the record.
 - **Saving.** A save keeps every putt that it read from the file, in order, and adds just those that the file lacked. A window that takes in other windows' putts keeps its own, and follows the file's order. Nothing else uses files, except to make the record's folder. That a save happens, and reaches the disk, is only tested.
 - **No peeking.** Before the putt, the picture depends only on the cup's distance, your stroll, the tilt where you stand and the putt that you've lined up. On a new green that putt is straight, and set by the distance alone. The screen looks up no height or slope until the review. That the words give nothing else away is only tested.
 - **A limited stroll.** A stroll has 20 steps of one foot. In one window, until you putt on that green, only walking there spends a step and nothing gives one back, wherever you go in between. A step that you have left is refused only at the green's edge, whose shape is only tested.
@@ -34,7 +34,8 @@ The proofs are about what the program works out. They don't cover which key does
 - **Leafing** during the stroll takes you to the green whose number is one higher or one lower, even with no steps left. It leaves your record as it is. Past the first or the last number, or outside the stroll, it changes nothing. Finding the lowest unplayed green for `n` is only tested.
 - **You can always line up the best putt.** Your aim and strength change by one step at a time, up to their limits, and the best putt is on those same steps.
 - **An honest review.** A putt is holed exactly when the ball drops, and short exactly when it neither drops nor gets level with the cup. Any other is low if it first draws level on the cup's downhill side, and otherwise high. Curve is counted toward the cup's uphill side.
-- **Your read.** A low miss allowed too little curve exactly when you aimed with over two inches less than the best putt, and it passed over two inches wide. A high miss allowed too much in the same way. A miss that was saved without its width counts as wide. A short putt goes by its aim alone, and a holed one is never blamed. The advice never says "Too little curve" for a high miss, or "Too much curve" for a low one.
+- **Your read.** A low miss allowed too little curve exactly when you aimed with over two inches less than the best putt, and it passed over two inches wide. A high miss allowed too much in the same way. A miss that was saved without its width counts as wide. A short putt goes by its aim, but isn't blamed if it stopped an inch or more to the other side of the cup. One that was saved without where it stopped goes by its aim alone. A holed putt is never blamed.
+- **Never sent the wrong way.** A new putt that misses low, or stops short an inch or more on the low side, is never marked or told "Too much curve". Nor is one on the high side marked or told "Too little curve".
 - **Your habit** is judged on your first putt on each of the last 20 greens that were new to your record. You're told that you allow too little curve only if most of those were low or short, with less curve than the best putt. You're always told if there are at least five, and two in three are counted as too little, though that counting is only tested. The same goes for too much, with high in place of low.
 - **Your tee** goes in where you stand, only during the stroll, and costs no step. It stays there for the rest of that stroll unless you move it, and a fresh stroll has none. It doesn't change what you feel, the putt that you've lined up or that putt's mark.
 - **The tee's verdict** goes by A and B in "Bent most from A to B ft out", which are how far toward the cup that stretch begins and ends, to the nearest foot. A tee short of A is early, and one past B is late. Any other is on it if it's within a foot of the stretch, and otherwise off to the side. Finding the stretch, and which part of the ball's path it covers, are only tested.
@@ -52,5 +53,5 @@ Each green is checked as it's made, and another layout is drawn if it fails. It 
 - That a green and a putt stay the same from one version to the next.
 - Finding the stretch that bent the ball most.
 - The keys, and the words of the review and the record, including how wide a short putt stopped and that its line fits, and that the stroll's hint, its key line and the feet page fit.
-- That a putt keeps its mark and its tee's verdict in later sittings, even a verdict from before the stretch was counted toward the cup, and that a record from before widths or tees were saved still opens.
+- That a putt keeps its mark and its tee's verdict in later sittings, even a verdict from before the stretch was counted toward the cup, and that a record from before widths, tees or a short putt's side were saved still opens.
 - That ids are new, reading the record's file, and saving with several windows at once, crashes and a failing disk.

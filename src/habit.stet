@@ -16,38 +16,52 @@ const tolerance = 2
 pub type Reading = too_little | about_right | too_much
 
 // A firm putt takes less curve and a soft one more, so a miss is blamed on her read only if her aim
-// and her ball agree. A short putt has only its aim to go by. One that drops was read well enough,
-// even if it took another line than the best.
+// and her ball agree. A short putt goes by its aim, unless it stopped on the other side of the cup.
+// One that drops was read well enough, even if it took another line than the best.
 pub fn reading(attempt: Attempt) -> Reading {
   spec was_wide = attempt.wide is none or (attempt.wide is some(inches) and inches >= 3)
+  spec stopped_high = attempt.stopped is some(inches) and inches >= 1
+  spec stopped_low = attempt.stopped is some(inches) and inches <= -1
   claim (result is :too_little)
     == (attempt.needed - attempt.allowed > 2
-      and (attempt.outcome is :short or (attempt.outcome is :missed_low and was_wide)))
+      and ((attempt.outcome is :short and not stopped_high)
+        or (attempt.outcome is :missed_low and was_wide)))
   claim (result is :too_much)
     == (attempt.allowed - attempt.needed > 2
-      and (attempt.outcome is :short or (attempt.outcome is :missed_high and was_wide)))
+      and ((attempt.outcome is :short and not stopped_low)
+        or (attempt.outcome is :missed_high and was_wide)))
 
   // She's never sent farther the way that she missed.
   claim if attempt.outcome is :missed_high { result is not :too_little }
   claim if attempt.outcome is :missed_low { result is not :too_much }
 
+  if is_well_aimed(attempt) { return :about_right }
   error = attempt.allowed - attempt.needed
-  if error.abs() <= tolerance { return :about_right }
 
   // A miss from an older record, which has no width, is taken to have been wide.
   is_near = attempt.wide is some(inches) and inches <= tolerance
+
+  // A short putt from an older record stopped on neither side, so it keeps the mark that it had.
+  stopped = attempt.stopped else 0
   match attempt.outcome {
-    :short => if error < 0 { :too_little } else { :too_much }
+    :short if error < 0 and stopped <= 0 => :too_little
+    :short if error > 0 and stopped >= 0 => :too_much
     :missed_low if error < 0 and not is_near => :too_little
     :missed_high if error > 0 and not is_near => :too_much
     else => :about_right
   }
 }
 
+pub fn is_well_aimed(attempt: Attempt) -> Bool {
+  (attempt.allowed - attempt.needed).abs() <= tolerance
+}
+
 // However a putt fails to drop, its mark never sends her farther to the side where it ended.
 pub proof fn no_mark_sends_her_the_wrong_way(green: Green, shot: Shot, teed: Spot?) {
-  claim if shot.ended_low(green) { reading(Attempt.new(green, shot, teed)) is not :too_much }
-  claim if shot.ended_high(green) { reading(Attempt.new(green, shot, teed)) is not :too_little }
+  claim if Attempt.new(green, shot, teed) returns attempt {
+    not (shot.ended_low(green) and reading(attempt) is :too_much)
+      and not (shot.ended_high(green) and reading(attempt) is :too_little)
+  }
 }
 
 pub proof fn a_tee_changes_no_mark(attempt: Attempt) {

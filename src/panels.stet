@@ -229,7 +229,12 @@ fn advice(green: Green, shot: Shot) -> Text {
   claim if shot.ended_low(green) { not result.starts_with("Too much curve") }
 
   if shot.outcome is :holed { return "Well read." }
-  reading = habit.reading(Attempt.new(green, shot))
+  attempt = Attempt.new(green, shot)
+  reading = habit.reading(attempt)
+  if reading is :about_right and shot.outcome is :short and not habit.is_well_aimed(attempt) {
+    return "Too soft to judge the line."
+  }
+
   extra = shot.putt.strength - green.best.strength
   is_good_pace = extra.abs() <= pace_tolerance
   if reading is :about_right and is_good_pace { return "Very nearly." }

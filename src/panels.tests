@@ -47,13 +47,23 @@ test "the words say where any miss came to rest" (number: Number, any_aim: Aim) 
 }
 
 // Works out a putt's mark from what its review shows: the outcome, both aims and how wide it
-// passed.
+// passed or stopped.
 fn mark_by_review(green: Green, shot: Shot) -> Str {
   more_curve = (shot.putt.aim - green.best.aim) * green.best.aim.sign()
-  passed_by = inches_right(finish_words(green, shot)).abs()
+  finish = finish_words(green, shot)
+  passed_by = inches_right(finish).abs()
+
+  // Only the chart shows on which side a short putt ran into the rough.
+  right = if finish.starts_with("It ran wide") {
+    rolling.resting_place(shot.path).x
+  } else {
+    F64(inches_right(finish))
+  }
+
+  higher = right * F64(green.best.aim.sign())
   match shot.outcome {
-    :short if more_curve < -2 => "▼"
-    :short if more_curve > 2 => "▲"
+    :short if more_curve < -2 and higher < 1.0 => "▼"
+    :short if more_curve > 2 and higher > -1.0 => "▲"
     :missed_low if more_curve < -2 and passed_by >= 3 => "▼"
     :missed_high if more_curve > 2 and passed_by >= 3 => "▲"
     else => "●"
@@ -61,10 +71,11 @@ fn mark_by_review(green: Green, shot: Shot) -> Str {
 }
 
 table mark_in(advice: Str) -> Str {
-  "Too little curve" => "▼"
-  "Too much curve"   => "▲"
+  "Too little curve"            => "▼"
+  "Too much curve"              => "▲"
   "Good line" or "Very nearly." or "Well read." => "●"
-  else               => "?"
+  "Too soft to judge the line." => "●"
+  else                          => "?"
 }
 
 test "any putt's advice and its saved mark agree with what its review shows" (

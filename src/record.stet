@@ -1,14 +1,16 @@
 // The golfer's record: every putt that she has struck.
 import json { Json }
 import ./green { Green, Number }
+import ./ground { whole_inches }
 import ./rolling { Aim }
 import ./shot { Outcome, Shot }
 import ./stroll { Spot }
 import ./tee { Verdict }
 
 // `allowed` is how many inches she aimed toward the high side, and `needed` is the same for the
-// green's best putt. `wide` is how many whole inches from the cup a high or low miss passed, which
-// older records don't say. `tee` is the verdict on her tee, if she set one.
+// green's best putt. `wide` is how many whole inches from the cup a high or low miss passed, and
+// `stopped` is how many toward the high side a short putt came to rest. Older records don't say
+// either. `tee` is the verdict on her tee, if she set one.
 pub data Attempt {
   green: Number,
   outcome: Outcome,
@@ -16,6 +18,7 @@ pub data Attempt {
   needed: Aim,
   wide: Size? = none,
   tee: Verdict? = none,
+  stopped: Int? = none,
 }
 
 pub fn Attempt.new(green: Green, shot: Shot, teed: Spot? = none) -> Attempt {
@@ -25,8 +28,11 @@ pub fn Attempt.new(green: Green, shot: Shot, teed: Spot? = none) -> Attempt {
   spec uphill = if green.ground.fall_at(rolling.cup_at(green.length)).x > 0.0 { -1 } else { 1 }
   claim result.allowed == shot.putt.aim * uphill and result.needed == green.best.aim * uphill
   claim result.wide == if shot.passed_at is some(right) { some(right.abs()) } else { none }
+  claim result.stopped
+    == if shot.outcome is :short { some(shot.inches_uphill_at_rest(green)) } else { none }
   claim result.tee == if teed is some(spot) { some(tee.judge(spot, shot)) } else { none }
 
+  at_rest = whole_inches(rolling.resting_place(shot.path).x) * green.high_side().sign
   Attempt {
     green: green.number,
     outcome: shot.outcome,
@@ -34,6 +40,7 @@ pub fn Attempt.new(green: Green, shot: Shot, teed: Spot? = none) -> Attempt {
     needed: green.allowance(green.best),
     wide: shot.passed_at.map(right => right.abs()),
     tee: teed.map(spot => tee.judge(spot, shot)),
+    stopped: if shot.outcome is :short { at_rest } else { none },
   }
 }
 

@@ -21,9 +21,9 @@ test "curve is measured toward the high side, whichever side that is" {
   (from_right, from_left) = (Green(2), Green(4))
   putt = rolling.Putt { aim: 6, strength: 24 }
   expect Attempt(from_right, Shot(from_right, putt))
-    == Attempt { green: 2, outcome: :short, allowed: 6, needed: 18 }
+    == Attempt { green: 2, outcome: :short, allowed: 6, needed: 18, stopped: -1 }
   expect Attempt(from_left, Shot(from_left, putt))
-    == Attempt { green: 4, outcome: :short, allowed: -6, needed: 30 }
+    == Attempt { green: 4, outcome: :short, allowed: -6, needed: 30, stopped: -5 }
 }
 
 test "a miss keeps how wide it passed, on either side, and no other putt has a width" {
