@@ -115,6 +115,18 @@ test "a miss is blamed on her read only if her aim and her ball are both over 2 
   expect player.verdict() == Verdict { outcome, finish, advice, marks }
 }
 
+// The best putts on greens 45 and 240 are 36 inches right at 10 ft, and 22 left at 14 ft 6 in.
+test "a miss has a good line only if her aim or her ball is within 2 inches" {
+  (number, aim, strength, outcome, finish, advice) = each(
+    (45, 20, 342, "Missed high", "11 in right, and into the rough.", "Too firm to judge the line."),
+    (45, 34, 342, "Missed high", "24 in right, and into the rough.", "Good line, too firm."),
+    (45, 6, 330, "Missed low", "2 in left, and into the rough.", "Good line, too firm."),
+    (240, -26, 162, "Missed low", "5 in right, and 1 in past.", "Too soft to judge the line."),
+  )
+  var player = review_of(number, Putt { aim, strength })
+  expect player.verdict() == Verdict { outcome, finish, advice, marks: "●" }
+}
+
 test "a short putt says how wide it stopped, unless that rounds to nothing" {
   var player = review_of(31, Putt { aim: 12, strength: 102 })
   expect player.verdict() == Verdict {
