@@ -228,6 +228,11 @@ fn advice(green: Green, shot: Shot) -> Text {
   claim if shot.ended_high(green) { not result.starts_with("Too little curve") }
   claim if shot.ended_low(green) { not result.starts_with("Too much curve") }
 
+  // A putt that doesn't drop is praised only if her aim or her ball was within 2 inches.
+  spec was_close = (shot.putt.aim - green.best.aim).abs() <= 2
+    or (shot.passed_at is some(right) and right.abs() <= 2)
+  claim if result.starts_with("Good line") or result == "Very nearly." { was_close }
+
   if shot.outcome is :holed { return "Well read." }
   attempt = Attempt.new(green, shot)
   reading = habit.reading(attempt)
