@@ -31,7 +31,7 @@ None.
 - Any other miss is high or low by the side on which it first draws level with the cup. Dead center counts as high.
 - The high side is the one that's uphill at the cup itself. So a ball that passes beyond a crest can be high though it's lower than the cup, and the same goes for low beyond a hollow.
 - A miss that draws level with the cup allowed too little curve (▼) just if it was aimed with over 2 in less than the best putt, and passed over 2 in wide on the low side. It allowed too much (▲) just if it was aimed with over 2 in more, and passed over 2 in wide on the high side. How wide it passed is the whole inches that the review prints.
-- Any other such miss is ●, and is "Good line, too firm.", "Good line, too soft." or "Very nearly." A holed putt is ●.
+- Any other such miss is ●. If it was aimed over 2 in from the best putt and passed over 2 in wide, it's "Too firm to judge the line." if it was stronger than the best putt at all, and otherwise "Too soft to judge the line." The rest are "Good line, too firm.", "Good line, too soft." or "Very nearly." A holed putt is ●.
 - A short putt is ▼ if it was aimed with over 2 in less than the best putt, unless it stopped on the high side. It's ▲ if it was aimed with over 2 in more, unless it stopped on the low side. In those two cases it's ●, and is "Too soft to judge the line." whatever its strength.
 - A short putt stopped on a side if it's 1 in or more to that side of the cup, rounded as the review prints it. That holds in the rough too, where the review prints no inches.
 - A putt has the same mark in its review, in the row of marks and in the habit, in every sitting. A miss that was saved without its width is taken to have passed over 2 in wide, on the side that its outcome names. A short putt that was saved without where it stopped goes by its aim alone.

@@ -36,6 +36,7 @@ The proofs are about what the program works out. They don't cover which key does
 - **An honest review.** A putt is holed exactly when the ball drops, and short exactly when it neither drops nor gets level with the cup. Any other is low if it first draws level on the cup's downhill side, and otherwise high. Curve is counted toward the cup's uphill side.
 - **Your read.** A low miss allowed too little curve exactly when you aimed with over two inches less than the best putt, and it passed over two inches wide. A high miss allowed too much in the same way. A miss that was saved without its width counts as wide. A short putt goes by its aim, but isn't blamed if it stopped an inch or more to the other side of the cup. One that was saved without where it stopped goes by its aim alone. A holed putt is never blamed.
 - **Never sent the wrong way.** A new putt that misses low, or stops short an inch or more on the low side, is never marked or told "Too much curve". Nor is one on the high side marked or told "Too little curve".
+- **Praise is earned.** You're told "Good line" or "Very nearly." only if your aim was within two inches of the best putt's, or your miss passed within two of the cup. Any other ● that doesn't drop is "Too firm to judge the line." if it got level with the cup and was stronger than the best putt, and otherwise "Too soft to judge the line."
 - **Your habit** is judged on your first putt on each of the last 20 greens that were new to your record. You're told that you allow too little curve only if most of those were low or short, with less curve than the best putt. You're always told if there are at least five, and two in three are counted as too little, though that counting is only tested. The same goes for too much, with high in place of low.
 - **Your tee** goes in where you stand, only during the stroll, and costs no step. It stays there for the rest of that stroll unless you move it, and a fresh stroll has none. It doesn't change what you feel, the putt that you've lined up or that putt's mark.
 - **The tee's verdict** goes by A and B in "Bent most from A to B ft out", which are how far toward the cup that stretch begins and ends, to the nearest foot. A tee short of A is early, and one past B is late. Any other is on it if it's within a foot of the stretch, and otherwise off to the side. Finding the stretch, and which part of the ball's path it covers, are only tested.

@@ -35,25 +35,27 @@ pub fn reading(attempt: Attempt) -> Reading {
   claim if attempt.outcome is :missed_high { result is not :too_little }
   claim if attempt.outcome is :missed_low { result is not :too_much }
 
-  if is_well_aimed(attempt) { return :about_right }
+  if has_good_line(attempt) { return :about_right }
   error = attempt.allowed - attempt.needed
-
-  // A miss from an older record, which has no width, is taken to have been wide.
-  is_near = attempt.wide is some(inches) and inches <= tolerance
 
   // A short putt from an older record stopped on neither side, so it keeps the mark that it had.
   stopped = attempt.stopped else 0
   match attempt.outcome {
     :short if error < 0 and stopped <= 0 => :too_little
     :short if error > 0 and stopped >= 0 => :too_much
-    :missed_low if error < 0 and not is_near => :too_little
-    :missed_high if error > 0 and not is_near => :too_much
+    :missed_low if error < 0 => :too_little
+    :missed_high if error > 0 => :too_much
     else => :about_right
   }
 }
 
-pub fn is_well_aimed(attempt: Attempt) -> Bool {
-  (attempt.allowed - attempt.needed).abs() <= tolerance
+// Returns whether her aim was near the best one, or her miss passed near the cup. A miss from an
+// older record, which has no width, is taken to have been wide.
+pub fn has_good_line(attempt: Attempt) -> Bool {
+  if (attempt.allowed - attempt.needed).abs() <= tolerance { return true }
+  attempt.outcome is :missed_high | :missed_low
+    and attempt.wide is some(inches)
+    and inches <= tolerance
 }
 
 // However a putt fails to drop, its mark never sends her farther to the side where it ended.

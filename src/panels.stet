@@ -233,14 +233,28 @@ fn advice(green: Green, shot: Shot) -> Text {
     or (shot.passed_at is some(right) and right.abs() <= 2)
   claim if result.starts_with("Good line") or result == "Very nearly." { was_close }
 
+  // If neither was, and it isn't blamed on her read, she's told that its pace hid her line.
+  claim if shot.outcome is not :holed
+      and not was_close
+      and habit.reading(Attempt.new(green, shot)) is :about_right {
+    if shot.outcome is not :short and shot.putt.strength > green.best.strength {
+      result == "Too firm to judge the line."
+    } else {
+      result == "Too soft to judge the line."
+    }
+  }
+
   if shot.outcome is :holed { return "Well read." }
   attempt = Attempt.new(green, shot)
   reading = habit.reading(attempt)
-  if reading is :about_right and shot.outcome is :short and not habit.is_well_aimed(attempt) {
-    return "Too soft to judge the line."
+  extra = shot.putt.strength - green.best.strength
+
+  // Her aim erred one way and her ball the other, so its pace hid how good her read was.
+  if reading is :about_right and not habit.has_good_line(attempt) {
+    is_too_firm = extra > 0 and shot.outcome is not :short
+    return if is_too_firm { "Too firm to judge the line." } else { "Too soft to judge the line." }
   }
 
-  extra = shot.putt.strength - green.best.strength
   is_good_pace = extra.abs() <= pace_tolerance
   if reading is :about_right and is_good_pace { return "Very nearly." }
   curve = match reading {

@@ -71,11 +71,26 @@ fn mark_by_review(green: Green, shot: Shot) -> Str {
 }
 
 table mark_in(advice: Str) -> Str {
-  "Too little curve"            => "▼"
-  "Too much curve"              => "▲"
+  "Too little curve" => "▼"
+  "Too much curve"   => "▲"
   "Good line" or "Very nearly." or "Well read." => "●"
-  "Too soft to judge the line." => "●"
-  else                          => "?"
+  "Too soft to judge the line." or "Too firm to judge the line." => "●"
+  else               => "?"
+}
+
+// Returns what a ● is told if neither her aim nor her ball was within 2 inches.
+fn excuse_by_review(green: Green, shot: Shot) -> Str? {
+  if mark_by_review(green, shot) != "●" or (shot.putt.aim - green.best.aim).abs() <= 2 {
+    return none
+  }
+
+  if shot.outcome is :short { return "Too soft to judge the line." }
+  if shot.outcome is :holed or inches_right(finish_words(green, shot)).abs() <= 2 { return none }
+  if shot.putt.strength > green.best.strength {
+    "Too firm to judge the line."
+  } else {
+    "Too soft to judge the line."
+  }
 }
 
 test "any putt's advice and its saved mark agree with what its review shows" (
@@ -90,7 +105,10 @@ test "any putt's advice and its saved mark agree with what its review shows" (
       played.add("a", Attempt(green, shot))
       saved = json.decode_saved<Record>(json.encode(played)).attempts["a"]
       mark = mark_by_review(green, shot)
-      expect mark_in(advice(green, shot).cut(',').0) == mark
+      words = advice(green, shot)
+      expect mark_in(words.cut(',').0) == mark
+      expect excuse_by_review(green, shot)
+        == if words.contains("judge") { some(words[..]) } else { none }
       expect reading_mark(habit.reading(saved)).text == mark
     }
   }

@@ -80,11 +80,17 @@ fn Player.verdict(edit self) -> Verdict {
 
 test "five firm putts that miss high aren't a habit of too little curve" {
   var player = Player(1)
-  for (aim, strength) in [(6, 228), (14, 240), (14, 204), (-24, 192), (12, 210)] {
+  for (aim, strength, advice) in [
+    (6, 228, "Good line, too firm."),  // Only this one passes within 2 inches.
+    (14, 240, "Too firm to judge the line."),
+    (14, 204, "Too firm to judge the line."),
+    (-24, 192, "Too firm to judge the line."),
+    (12, 210, "Too firm to judge the line."),
+  ] {
     _ = player.press("n")
     _ = player.press(keys_to_line_up(player.app, Putt { aim, strength }) + " \r")
     verdict = player.verdict()
-    expect verdict.outcome == "Missed high" and verdict.advice == "Good line, too firm."
+    expect verdict.outcome == "Missed high" and verdict.advice == advice
   }
 
   expect player.screen()
