@@ -15,7 +15,7 @@ It needs a terminal of at least 80 by 24, with a font that has Braille dots. The
 | Roll | Enter skips to the review. |
 | Review | `n` goes to the next green, `r` tries this one again, and `v` watches the putt again. `f` turns to the feet page, and back. |
 
-`wasd` and `hjkl` work as arrows, and `q` quits.
+`wasd` and `hjkl` work as arrows, and `q` quits. A capital does what its small letter does.
 
 A stroll that you leave without putting is kept in that window. Come back by `[`, `]` or `n`, and you have the same spot, steps, footprints, tee and lined-up putt. A putt ends that stroll, and quitting or opening another window gives you a fresh one.
 

@@ -17,7 +17,7 @@ const min_rows = 24
 const ticks_per_frame = 4
 
 // This runs again after every key or timer, so change the state only inside a handler, such as
-// `if ui.is_pressed(…)` or `if ui.every(…)`.
+// `if is_typed(…)` or `if ui.every(…)`.
 pub fn show(edit app: App, warning: Text?) {
   ui.with_size((columns, rows) => {
     if columns < min_columns or rows < min_rows {
@@ -31,7 +31,7 @@ pub fn show(edit app: App, warning: Text?) {
     }
   })
 
-  if ui.is_pressed(:char('q')) { ui.quit() }
+  if is_typed(:char('q')) { ui.quit() }
 }
 
 fn draw(app: App, warning: Text?) {
@@ -127,31 +127,36 @@ fn help(stage: Stage) -> Str {
 // Only Space strikes the ball, so that a key that's held too long can't cost her a putt.
 fn handle_keys(edit app: App) {
   for direction in Direction.all {
-    if keys_for(direction).any(key => ui.is_pressed(key)) { app.move(direction) }
+    if keys_for(direction).any(key => is_typed(key)) { app.move(direction) }
   }
 
   match app.stage {
     :walking => {
-      if ui.is_pressed(:char('t')) { app.set_tee() }
-      if ui.is_pressed(:char('[')) { app.leaf(:lower) }
-      if ui.is_pressed(:char(']')) { app.leaf(:higher) }
-      if ui.is_pressed(:enter) { app.take_aim() }
+      if is_typed(:char('t')) { app.set_tee() }
+      if is_typed(:char('[')) { app.leaf(:lower) }
+      if is_typed(:char(']')) { app.leaf(:higher) }
+      if is_typed(:enter) { app.take_aim() }
     }
     :aiming => {
-      if ui.is_pressed(:escape) { app.walk_on() }
-      if ui.is_pressed(:char(' ')) { app.strike("{uuid.v4(Random.bytes(16))}") }
+      if is_typed(:escape) { app.walk_on() }
+      if is_typed(:char(' ')) { app.strike("{uuid.v4(Random.bytes(16))}") }
     }
     :rolling(_, _) => {
       if ui.every("roll", 1s * ticks_per_frame / ticks_per_second) { app.roll_on(ticks_per_frame) }
-      if ui.is_pressed(:enter) { app.skip_roll() }
+      if is_typed(:enter) { app.skip_roll() }
     }
     :reviewing(_, _) => {
-      if ui.is_pressed(:char('n')) { app.next_green() }
-      if ui.is_pressed(:char('r')) { app.try_again() }
-      if ui.is_pressed(:char('v')) { app.watch_again() }
-      if ui.is_pressed(:char('f')) { app.turn_page() }
+      if is_typed(:char('n')) { app.next_green() }
+      if is_typed(:char('r')) { app.try_again() }
+      if is_typed(:char('v')) { app.watch_again() }
+      if is_typed(:char('f')) { app.turn_page() }
     }
   }
+}
+
+// A capital counts as its small letter, since Caps Lock may be on.
+fn is_typed(key: Key) -> Bool {
+  ui.is_pressed(key) or (key is :char(letter) and ui.is_pressed(:char(letter.upper_ascii())))
 }
 
 table keys_for(direction: Direction) -> [Key; 3] {
