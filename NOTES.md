@@ -18,6 +18,7 @@ None.
 12. **An honest feet page.** "You felt" shows only what my feet really showed on that stroll, and "Ball met" comes from the ground that my ball rolled on.
 13. **Leafing leaves no trace.** Leafing through the greens puts nothing in my record, and takes nothing out.
 14. **Same number, same green.** A green has the same ground and the same cup, however I came to it.
+15. **No walking after the putt.** Once I've struck the ball, that stroll never changes.
 
 ## Other rules
 - She feels the tilt across and along the line, each to the nearest whole percent. A step is one foot, and one that would leave the green is refused and costs nothing.

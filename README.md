@@ -40,7 +40,7 @@ The proofs are about what the program works out. They don't cover which key does
 - **Your habit** is judged on your first putt on each of the last 20 greens that were new to your record. You're told that you allow too little curve only if most of those were low or short, with less curve than the best putt. You're always told if there are at least five, and two in three are counted as too little, though that counting is only tested. The same goes for too much, with high in place of low.
 - **Your tee** goes in where you stand, only during the stroll, and costs no step. It stays there for the rest of that stroll unless you move it, and a fresh stroll has none. It doesn't change what you feel, the putt that you've lined up or that putt's mark.
 - **The tee's verdict** goes by A and B in "Bent most from A to B ft out", which are how far toward the cup that stretch begins and ends, to the nearest foot. A tee short of A is early, and one past B is late. Any other is on it if it's within a foot of the stretch, and otherwise off to the side. Finding the stretch, and which part of the ball's path it covers, are only tested.
-- **The feet page.** "You felt" is this green's tilt where you stood that far out on this stroll, and is blank only if you never did. Of several such spots it takes the nearest to the straight line, and on a tie the latest. That you can't add spots by walking after the putt is neither proved nor tested. "Ball met" is this green's tilt where the ball first got that far, or on the cup's row where it dropped. A review always opens on its usual page.
+- **The feet page.** "You felt" is this green's tilt where you stood that far out on this stroll, and is blank only if you never did. Of several such spots it takes the nearest to the straight line, and on a tie the latest. Once you've struck the ball, that stroll never changes, so you can't add spots by walking during the roll or the review. "Ball met" is this green's tilt where the ball first got that far, or on the cup's row where it dropped. A review always opens on its usual page.
 - **Your habit of teeing** is judged on the same first putts as your habit of curve. You're told of one exactly when at least five of them had a tee, and over half of those tees erred the same way.
 
 ## What's checked at run time

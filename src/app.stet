@@ -68,6 +68,15 @@ pub type App {
     if (old self).is_before_putt() { @is_before_putt() }
   }
 
+  // The strike leaves her stroll as it was, and it never changes after that. All that she can do is
+  // start another.
+  claim every method {
+    if not @is_before_putt() { @stroll == old @stroll }
+  }
+  claim every method except [try_again, next_green, go_to] {
+    if not (old self).is_before_putt() { not @is_before_putt() }
+  }
+
   // Until she putts on a green, she pays a step for each foot that she moves there and gets none
   // back, wherever she goes in between.
   claim every method {

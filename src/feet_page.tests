@@ -69,6 +69,22 @@ test "f does nothing before the review" {
   expect player.press("\r").contains("Bent most from")
 }
 
+test "no walking key adds to her stroll once she has struck" {
+  key = each("\x1b[A", "\x1b[B", "\x1b[C", "\x1b[D", "w", "a", "s", "d", "h", "j", "k", "l")
+  var player = Player(3), idle = Player(3)
+  putt = "wwwww" + keys_to_line_up(player.app, Putt { aim: 18, strength: 156 }) + " "
+
+  // These reach the roll, the usual page, the feet page and a second look at the roll.
+  for keys in [putt, "\r", "f", "v", "\rf"] {
+    _ = idle.press(keys)
+    _ = player.press(keys + key.repeat(3))
+    expect player.app.stroll == idle.app.stroll and player.screen() == idle.screen()
+  }
+
+  expect player.screen().feet_rows().filter(row => row.felt == "-").map(row => row.out)
+    == [6, 7, 8, 9, 10, 11]
+}
+
 test "a tee behind the ball or beyond the cup has no row" {
   var player = Player(7)
   _ = player.press(each("s", "w".repeat(14)) + "t\r \rf")
