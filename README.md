@@ -19,7 +19,13 @@ It needs a terminal of at least 80 by 24, with a font that has Braille dots. The
 
 A stroll that you leave without putting is kept in that window. Come back by `[`, `]` or `n`, and you have the same spot, steps, footprints, tee and lined-up putt. A putt ends that stroll, and quitting or opening another window gives you a fresh one.
 
+The review judges your pace against the best putt's strength, give or take 6 in, and not by where your ball stopped. So a putt that's aimed far off can stop short and still be "too firm". The exception is when your aim erred one way and your ball the other, and you're told "Too firm to judge the line." or "Too soft to judge the line." Then a short putt is always too soft, and a miss is too firm if it was any stronger than the best putt.
+
+Where two stretches bend the ball about equally, only the greater is marked and judges your tee. So two putts that are nearly the same can give one tee different verdicts.
+
 Each putt is saved as you strike it, in `greens/record.json` under `$XDG_STATE_HOME`, or else `%LOCALAPPDATA%` or `~/.local/state`. Delete that file between sittings to start afresh.
+
+If a save fails, you're warned, and it's tried again at your next putt and when you quit. If saving still fails when you quit, the unsaved putts are lost. A putt that's saved late counts as played late, so one that another window saved on that green in the meantime becomes your first read.
 
 ## What's proved
 The proofs are about what the program works out. They don't cover which key does what, rounding to whole inches and percents, or how an answer is worded and drawn, unless a rule below says so. Those are only tested. Nor do they say that a ball always stops, or that the program can't crash.

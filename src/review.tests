@@ -69,6 +69,11 @@ test "the advice compares her curve and her pace with the best putt's" {
   expect review_of(4, Putt { aim, strength }).screen().panel().lines()[5] == advice
 }
 
+test "a putt that's aimed far off can stop short and be too firm" {
+  lines = review_of(109, Putt { aim: 72, strength: 108 }).screen().panel().lines()
+  expect lines[1] == "59 in right, and 1 ft 7 in short." and lines[5] == "Too much curve, too firm."
+}
+
 // What a review says of a putt, and the record's row of marks.
 data Verdict { outcome: Text, finish: Text, advice: Text, marks: Text }
 

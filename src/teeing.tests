@@ -147,6 +147,17 @@ test "a wide putt's stretch is counted toward the cup, as her tee is" {
     == [11, 12, 13]
 }
 
+test "of two stretches that bend the ball about equally, only the greater judges her tee" {
+  (aim, feet, verdict) = each(
+    (18, (1, 4), "Your tee was on it. Well chosen."),
+    (20, (6, 9), "Your tee was 4 ft too early."),
+  )
+  var player = Player(39)
+  _ = player.press("wwt")
+  expect player.play(Putt { aim, strength: 156 }).contains("It's in the cup!")
+  expect player.screen().bend_feet() == feet and player.verdict() == verdict
+}
+
 test "each end of the stretch is rounded to the nearest foot toward the cup" {
   (number, aim, strength, feet) = each((2, 18, 192, (8, 12)), (7, 14, 150, (3, 6)))
   expect Green(number).best == Putt { aim, strength }

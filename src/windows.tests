@@ -315,6 +315,25 @@ test "a putt that couldn't be saved is saved later, once" with scenarios {
   })
 }
 
+test "a putt that's saved late counts as played late" with scenarios {
+  scenarios.run(main.main, autostart: false, () => {
+    (first, second) = (open_window(7), open_window(7))
+    main_host().set_disk_fault(:full)
+    first.type_text("\r \r")
+    wait(1s)
+    expect screen_of(first).contains("isn't saved") and marks_on(first) == "▼"
+
+    main_host().set_disk_fault(:ok)
+    for (window, keys) in [(second, best_on_7 + "q"), (first, "q")] {
+      window.type_text(keys)
+      expect window.wait_for_exit(10s) == 0
+    }
+
+    later = open_window(1)
+    expect screen_of(later).contains("Your record: 2 putts") and marks_on(later) == "●"
+  })
+}
+
 test "the warning goes once a save works" with scenarios {
   scenarios.run(main.main, autostart: false, () => {
     window = open_window(1)
