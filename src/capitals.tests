@@ -1,5 +1,5 @@
 // Playing with Caps Lock on.
-import ./player { Player }
+import ./testing/player { Player }
 import ./rolling { Putt }
 import ./stroll { Stroll }
 

@@ -2,7 +2,7 @@
 import extra/term_ui as ui
 import ./app { App }
 import ./green { Green, Number }
-import ./player { Player, keys_to_line_up, review_of }
+import ./testing/player { Player, keys_to_line_up, review_of }
 import ./record { Attempt, Record }
 import ./rolling { Putt }
 import ./tee { Verdict }

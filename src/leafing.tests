@@ -2,7 +2,7 @@
 import extra/term_ui as ui
 import ./app { App }
 import ./green { Number }
-import ./player { Player }
+import ./testing/player { Player }
 import ./rolling { Putt }
 import ./stroll
 

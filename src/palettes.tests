@@ -2,8 +2,9 @@
 import colors { ColorSupport }
 import vectors { vec2 }
 import ./green { Number }
-import ./player { Player, Screen, cell_centers, keys_to_line_up, review_of }
 import ./rolling { Putt }
+import ./testing/player { Player, keys_to_line_up, review_of }
+import ./testing/screen { Screen, cell_centers }
 
 fn expect_nothing_is_hidden(screen: Screen) {
   for center in cell_centers() {

@@ -1,5 +1,5 @@
 // Coming back to a green whose stroll she left.
-import ./player { Player, keys_to_line_up }
+import ./testing/player { Player, keys_to_line_up }
 import ./rolling { Putt }
 import ./stroll { Direction, Stroll }
 

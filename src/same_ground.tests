@@ -7,9 +7,10 @@ import ./green { Green, Number }
 import ./ground { Ground, Vector, is_on_green }
 import ./panels
 import ./pictures
-import ./player { Player, Screen, cell_centers, dot_offsets, keys_to_line_up, review_of }
 import ./rolling { Ball, Putt }
 import ./stroll { Direction, Stroll, Tilt }
+import ./testing/player { Player, keys_to_line_up, review_of }
+import ./testing/screen { Screen, cell_centers, dot_offsets }
 
 // Measures the fall from the heights alone, to the nearest percent.
 fn surveyed_tilt(ground: Ground, point: Vector) -> Tilt {

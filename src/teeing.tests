@@ -1,7 +1,7 @@
 // Setting a tee by the keys, and what the screen then says of it.
 import vectors { vec2 }
 import ./green { Green, Number }
-import ./player { Player, keys_to_line_up, review_of }
+import ./testing/player { Player, keys_to_line_up, review_of }
 import ./rolling { Putt }
 import ./shot { Shot }
 

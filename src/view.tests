@@ -1,5 +1,5 @@
 import ./green
-import ./player { Player, keys_to_line_up }
+import ./testing/player { Player, keys_to_line_up }
 import ./shot
 
 const up = "\x1b[A"

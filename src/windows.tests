@@ -4,10 +4,11 @@ import extra/tui
 import server/scenarios { HostProcess, main_host, read_file, start_command, wait, write_file }
 import ./app { App }
 import ./main
-import ./player { Screen, keys_to_line_up }
 import ./record { Record }
 import ./rolling { Putt }
 import ./tee { Verdict }
+import ./testing/player { keys_to_line_up }
+import ./testing/screen { Screen }
 
 fn open_window(green: Int) -> HostProcess {
   window = start_command("--record putts.json --green {green}", has_terminal: true)
