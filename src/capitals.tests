@@ -1,7 +1,8 @@
 // Playing with Caps Lock on.
-import ./testing/player { Player }
 import ./rolling { Putt }
 import ./stroll { Stroll }
+import ./testing/keys { escape }
+import ./testing/player { Player }
 
 test "capitals walk, tee, aim, work the review and quit" {
   var player = Player(3)
@@ -31,7 +32,7 @@ test "every capital does just what its small letter does, at every stage" {
   (lead, size) = each(
     ("ww", (80, 24)),
     ("ww\r", (80, 24)),
-    ("ww\r\x1b", (80, 24)),
+    ("ww\r{escape}", (80, 24)),
     ("ww\r ", (80, 24)),
     ("ww\r \r", (80, 24)),
     ("ww\r \rf", (80, 24)),

@@ -1,11 +1,10 @@
 // The review's second page. same_ground.tests compares its tilts with generated greens.
-import extra/term_ui as ui
-import ./app { App }
 import ./green { Green, Number }
-import ./testing/player { Player, keys_to_line_up, review_of }
 import ./record { Attempt, Record }
 import ./rolling { Putt }
 import ./tee { Verdict }
+import ./testing/keys { down, left, right, up }
+import ./testing/player { Player, keys_to_line_up, review_of }
 
 fn falls_left(percents: [Int]) -> List<Text> {
   percents.map(percent => if percent == 0 { "level" } else { "left {percent}%" })
@@ -70,7 +69,7 @@ test "f does nothing before the review" {
 }
 
 test "no walking key adds to her stroll once she has struck" {
-  key = each("\x1b[A", "\x1b[B", "\x1b[C", "\x1b[D", "w", "a", "s", "d", "h", "j", "k", "l")
+  key = each(up, down, right, left, "w", "a", "s", "d", "h", "j", "k", "l")
   var player = Player(3), idle = Player(3)
   putt = "wwwww" + keys_to_line_up(player.app, Putt { aim: 18, strength: 156 }) + " "
 
@@ -136,7 +135,7 @@ fn ending_after(letters: Str) -> List<Text> {
     record.add("{index}", Attempt { ..putt, tee: verdict_for(letter) })
   }
 
-  var player = Player { app: App(1, record), session: ui.Session.new((80, 24)) }
+  var player = Player(1, record: record)
   _ = player.press("t\r \rf")
   player.screen().panel().lines()[19..].map(line => copy line)
 }

@@ -1,9 +1,4 @@
-import random
-
-fn ground_of(seed: Int) -> Ground {
-  var rng = random.new(seed)
-  Ground.random(edit rng)
-}
+import ./testing/samples { ground_of }
 
 // Spreads two bytes over the whole green.
 fn point_of(across: u8, along: u8) -> Vector {

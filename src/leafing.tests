@@ -1,12 +1,10 @@
 // Leafing through the greens with [ and ].
-import extra/term_ui as ui
-import ./app { App }
 import ./green { Number }
-import ./testing/player { Player }
 import ./rolling { Putt }
 import ./stroll
+import ./testing/keys { escape }
+import ./testing/player { Player }
 
-const escape = "\x1b"
 const highest = 9223372036854775807
 
 test "] takes her to the next number with a fresh stroll, and her putt counts there" {
@@ -101,7 +99,7 @@ test "leafing to a green that she hasn't strolled is the same as starting on it 
     expected += if is_higher { 1 } else { -1 }
     _ = player.press("wdt\raas{escape}")
     _ = player.press(if is_higher { "]" } else { "[" })
-    var started = Player { app: App(expected, record), session: ui.Session.new((80, 24)) }
+    var started = Player(expected, record: record)
     expect player.app.green == started.app.green and player.app.record == record
     if strolled.has(expected) { continue }
     expect player.app.stroll == started.app.stroll and player.app.putt == started.app.putt

@@ -1,9 +1,9 @@
 // Coming back to a green whose stroll she left.
-import ./testing/player { Player, keys_to_line_up }
 import ./rolling { Putt }
 import ./stroll { Direction, Stroll }
+import ./testing/keys { escape, key_for }
+import ./testing/player { Player, keys_to_line_up }
 
-const escape = "\x1b"
 const out_and_back = "wwwwwwwwwwssssssssss"
 
 test "each green that she leaves keeps its steps and its footprints" {
@@ -69,13 +69,6 @@ type Deed =
   | leaf_higher
   | putt_and_try_again
   | putt_and_move_on
-
-table key_for(direction: Direction) -> Str {
-  :forward => "w"
-  :back    => "s"
-  :left    => "a"
-  :right   => "d"
-}
 
 fn keys_for(deed: Deed) -> Text {
   match deed {

@@ -1,6 +1,4 @@
 // What the words beside the chart tell her about a putt, and about her record.
-import extra/term_ui as ui
-import ./app { App }
 import ./green { Green, Number }
 import ./testing/player { Player, keys_to_line_up, review_of }
 import ./record { Attempt, Record }
@@ -173,7 +171,7 @@ test "a short putt that stopped on neither side still goes by its aim" {
 }
 
 fn panel_for(record: Record) -> Text {
-  var player = Player { app: App(99, record), session: ui.Session.new((80, 24)) }
+  var player = Player(99, record: record)
   player.screen().panel_words()
 }
 

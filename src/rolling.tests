@@ -1,11 +1,6 @@
-import random
+import ./testing/samples { ground_of }
 
 fn plane(right: F64, forward: F64) -> Ground { Ground { fall: vec2(right, forward) } }
-
-fn ground_of(seed: Int) -> Ground {
-  var rng = random.new(seed)
-  Ground.random(edit rng)
-}
 
 fn rest_after(ground: Ground, putt: Putt) -> Vector {
   resting_place(path_without_cup(ground, 12, putt))

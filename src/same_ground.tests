@@ -9,6 +9,7 @@ import ./panels
 import ./pictures
 import ./rolling { Ball, Putt }
 import ./stroll { Direction, Stroll, Tilt }
+import ./testing/keys { escape, key_for }
 import ./testing/player { Player, keys_to_line_up, review_of }
 import ./testing/screen { Screen, cell_centers, dot_offsets }
 
@@ -88,13 +89,6 @@ fn expect_she_feels_her_green(edit player: Player, number: Number) {
   expect_points_downhill(screen.at(feet).glyph, tilt)
 }
 
-table key_for(direction: Direction) -> Str {
-  :forward => "w"
-  :back    => "s"
-  :left    => "a"
-  :right   => "d"
-}
-
 test "wherever she walks, she's shown this green's tilt" (number: Number, walk: List<Direction>) {
   var player = Player(number)
   expect_she_feels_her_green(edit player, number)
@@ -104,7 +98,7 @@ test "wherever she walks, she's shown this green's tilt" (number: Number, walk: 
 
 test "she feels the right green after aiming, trying again and moving on" {
   var player = Player(4)
-  for (keys, number) in [("www\r\x1b", 4), ("\r \rr", 4), ("\r \rn", 1), ("\r \rn", 2)] {
+  for (keys, number) in [("www\r{escape}", 4), ("\r \rr", 4), ("\r \rn", 1), ("\r \rn", 2)] {
     for more in [keys, "wwaaa", "wwwww"] {
       _ = player.press(more)
       expect_she_feels_her_green(edit player, number)

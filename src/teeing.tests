@@ -1,11 +1,10 @@
 // Setting a tee by the keys, and what the screen then says of it.
 import vectors { vec2 }
 import ./green { Green, Number }
-import ./testing/player { Player, keys_to_line_up, review_of }
 import ./rolling { Putt }
 import ./shot { Shot }
-
-const escape = "\x1b"
+import ./testing/keys { escape }
+import ./testing/player { Player, keys_to_line_up, review_of }
 
 test "she has one tee, which costs no step and moves to where she stands" {
   var player = Player(7)

@@ -1,10 +1,7 @@
 import ./green
-import ./testing/player { Player, keys_to_line_up }
 import ./shot
-
-const up = "\x1b[A"
-const escape = "\x1b"
-const left = "\x1b[D"
+import ./testing/keys { escape, left, up }
+import ./testing/player { Player, keys_to_line_up }
 
 test "arrows and letters walk, and the screen shows the tilt where she stands" {
   var player = Player(1)

@@ -11,8 +11,12 @@ import ./screen { Screen }
 
 pub type Player { pub app: App, pub session: ui.Session }
 
-pub fn Player.new(number: green.Number, size: (Int, Int) = (80, 24)) -> Player {
-  Player { app: App(number, Record()), session: ui.Session.new(size) }
+pub fn Player.new(
+  number: green.Number,
+  size: (Int, Int) = (80, 24),
+  take record: Record = Record(),
+) -> Player {
+  Player { app: App(number, record), session: ui.Session.new(size) }
 }
 
 pub fn Player.frame(edit self) -> tui.Frame {
