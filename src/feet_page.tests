@@ -3,8 +3,8 @@ import ./green { Green, Number }
 import ./record { Attempt, Record }
 import ./rolling { Putt }
 import ./tee { Verdict }
-import ./testing/keys { down, left, right, up }
-import ./testing/player { Player, keys_to_line_up, review_of }
+import ./testing/keys { down, keys_to_line_up, left, right, up }
+import ./testing/player { Player, review_of }
 
 fn falls_left(percents: [Int]) -> List<Text> {
   percents.map(percent => if percent == 0 { "level" } else { "left {percent}%" })
@@ -26,9 +26,9 @@ test "the page sets what she felt beside what her ball met" {
 
 test "a row is blank where she never stood, or her ball never got" {
   var player = Player(7)
-  _ = player.press(
-    "dwwwwaass" + keys_to_line_up(player.app, Putt { aim: 0, strength: 60 }) + " \rf"
-  )
+  _ = player.press("dwwwwaass")
+  _ = player.play(Putt { aim: 0, strength: 60 })
+  _ = player.press("f")
   (rows, blanks) = (player.screen().feet_rows(), List<Text>.filled(9, "-"))
   expect rows.map(row => row.felt) == falls_left([1, 1, 1, 2, 2]) + blanks
   expect rows.map(row => row.met) == falls_left([1, 1, 1, 2, 3]) + blanks
@@ -71,7 +71,7 @@ test "f does nothing before the review" {
 test "no walking key adds to her stroll once she has struck" {
   key = each(up, down, right, left, "w", "a", "s", "d", "h", "j", "k", "l")
   var player = Player(3), idle = Player(3)
-  putt = "wwwww" + keys_to_line_up(player.app, Putt { aim: 18, strength: 156 }) + " "
+  putt = "wwwww" + keys_to_line_up(player.app.putt, Putt { aim: 18, strength: 156 }) + " "
 
   // These reach the roll, the usual page, the feet page and a second look at the roll.
   for keys in [putt, "\r", "f", "v", "\rf"] {

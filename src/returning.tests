@@ -2,7 +2,7 @@
 import ./rolling { Putt }
 import ./stroll { Direction, Stroll }
 import ./testing/keys { escape, key_for }
-import ./testing/player { Player, keys_to_line_up }
+import ./testing/player { Player }
 
 const out_and_back = "wwwwwwwwwwssssssssss"
 
@@ -24,7 +24,9 @@ test "each green that she leaves keeps its steps and its footprints" {
 
 test "she comes back to her spot, her tee and her putt, until she strikes it" {
   var player = Player(3)
-  _ = player.press("wwwwwt" + keys_to_line_up(player.app, Putt { aim: 18, strength: 156 }) + escape)
+  _ = player.press("wwwwwt")
+  _ = player.line_up(Putt { aim: 18, strength: 156 })
+  _ = player.press(escape)
   expect player.press("]]][[[").contains("15 steps left")
   words = player.screen().panel_words()
   expect words.contains("Falls left 3%") and words.contains("Uphill 2%")

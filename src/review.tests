@@ -1,6 +1,6 @@
 // What the words beside the chart tell her about a putt, and about her record.
 import ./green { Green, Number }
-import ./testing/player { Player, keys_to_line_up, review_of }
+import ./testing/player { Player, review_of }
 import ./record { Attempt, Record }
 import ./rolling { Putt }
 import ./shot { Outcome }
@@ -91,7 +91,7 @@ test "five firm putts that miss high aren't a habit of too little curve" {
     (12, 210, "Too firm to judge the line."),
   ] {
     _ = player.press("n")
-    _ = player.press(keys_to_line_up(player.app, Putt { aim, strength }) + " \r")
+    _ = player.play(Putt { aim, strength })
     verdict = player.verdict()
     expect verdict.outcome == "Missed high" and verdict.advice == advice
   }

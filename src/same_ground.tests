@@ -10,7 +10,7 @@ import ./pictures
 import ./rolling { Ball, Putt }
 import ./stroll { Direction, Stroll, Tilt }
 import ./testing/keys { escape, key_for }
-import ./testing/player { Player, keys_to_line_up, review_of }
+import ./testing/player { Player, review_of }
 import ./testing/screen { Screen, cell_centers, dot_offsets }
 
 // Measures the fall from the heights alone, to the nearest percent.
@@ -234,7 +234,8 @@ test "the review traces her putt and the best one on this green" (number: Number
 
 test "the ball that she watches is her putt, in real time" (number: Number, putt: Putt) {
   var player = Player(number)
-  _ = player.press(keys_to_line_up(player.app, putt) + " ")
+  _ = player.line_up(putt)
+  _ = player.press(" ")
   green = Green(number)
   path = rolling.roll(green.ground, green.length, player.app.putt).path
 
@@ -254,7 +255,7 @@ test "the line that she aims along is the ball's path on level ground" (
   putt: Putt,
 ) {
   var player = Player(number)
-  _ = player.press(keys_to_line_up(player.app, putt))
+  _ = player.line_up(putt)
   level = Ground { fall: vec2(0.0, 0.0) }
   path = rolling.path_without_cup(level, player.app.green.length, player.app.putt)
   dots = player.screen().dots(pictures.aim_line)

@@ -3,8 +3,8 @@ import vectors { vec2 }
 import ./green { Green, Number }
 import ./rolling { Putt }
 import ./shot { Shot }
-import ./testing/keys { escape }
-import ./testing/player { Player, keys_to_line_up, review_of }
+import ./testing/keys { escape, keys_to_play }
+import ./testing/player { Player, review_of }
 
 test "she has one tee, which costs no step and moves to where she stands" {
   var player = Player(7)
@@ -33,7 +33,7 @@ test "the chart shows her tee as she strolls, aims and reviews" {
   // ball.
   (walk, x, y) = each(("wwwww", 0, 5), ("w".repeat(14), 0, 14), ("dddwwww", 3, 4), ("ss", 0, -2))
   var player = Player(7)
-  for keys in [walk + "ta", "\r", escape, keys_to_line_up(player.app, Green(7).best) + " \r"] {
+  for keys in [walk + "ta", "\r", escape, keys_to_play(player.app.putt, Green(7).best)] {
     _ = player.press(keys)
     expect player.screen().tees() == [vec2(F64(x), F64(y))]
   }
@@ -73,7 +73,8 @@ test "a fresh stroll has no tee" {
 
 test "a tee changes no roll, outcome or mark" (number: Number, putt: Putt, steps: u8) {
   var teed = Player(number), plain = review_of(number, putt)
-  _ = teed.press("w".repeat(steps % 16) + "t" + keys_to_line_up(teed.app, putt) + " \r")
+  _ = teed.press("w".repeat(steps % 16) + "t")
+  _ = teed.play(putt)
   expect teed.app.stage == plain.app.stage and teed.screen().marks() == plain.screen().marks()
 }
 
@@ -118,7 +119,7 @@ test "any tee's verdict follows from the feet that the review prints" (
   var player = Player(number)
   _ = player.press((if y < 0 { "s" } else { "w" }).repeat(y.abs()))
   _ = player.press((if x < 0 { "a" } else { "d" }).repeat(x.abs()) + "t")
-  _ = player.press(keys_to_line_up(player.app, each(putt, player.app.green.best)) + " \r")
+  _ = player.play(each(putt, player.app.green.best))
   (first, last) = player.screen().bend_feet()
   stretch = Shot(Green(number), player.app.putt).bend_path().map(ball => ball.position)
   expect "{first} {last}" == "{stretch[0].y.to_fixed(0)} {stretch[stretch.size - 1].y.to_fixed(0)}"
@@ -137,7 +138,7 @@ test "any tee's verdict follows from the feet that the review prints" (
 test "a wide putt's stretch is counted toward the cup, as her tee is" {
   var player = Player(117)
   _ = player.press("w".repeat(11) + "d".repeat(6) + "t")
-  screen = player.press(keys_to_line_up(player.app, Putt { aim: 72, strength: 168 }) + " \r")
+  screen = player.play(Putt { aim: 72, strength: 168 })
   expect Shot(Green(117), player.app.putt).is_at_bend(vec2(6.0, 11.0))
   expect screen.contains("Bent most from 11 to 13 ft out")
   expect player.verdict() == "Your tee was on it. Well chosen."

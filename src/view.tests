@@ -1,7 +1,7 @@
 import ./green
 import ./shot
 import ./testing/keys { escape, left, up }
-import ./testing/player { Player, keys_to_line_up }
+import ./testing/player { Player }
 
 test "arrows and letters walk, and the screen shows the tilt where she stands" {
   var player = Player(1)
@@ -39,7 +39,8 @@ test "only Space strikes the ball, and only once she has taken aim" {
 
 test "the best putt is watched all the way into the cup" {
   var player = Player(1)
-  _ = player.press(keys_to_line_up(player.app, player.app.green.best) + " ")
+  _ = player.line_up(player.app.green.best)
+  _ = player.press(" ")
   var screens = Set<Text>()
   while player.app.stage is :rolling(_, _) {
     player.session.advance(40ms)
@@ -55,8 +56,9 @@ test "the keys can hole any green, from wherever they were left" (
   first: rolling.Putt,
 ) {
   var player = Player(number)
-  _ = player.press(keys_to_line_up(player.app, first) + escape)
-  screen = player.press(keys_to_line_up(player.app, player.app.green.best) + " \r")
+  _ = player.line_up(first)
+  _ = player.press(escape)
+  screen = player.play(player.app.green.best)
   expect screen.contains("It's in the cup!")
 }
 
@@ -127,14 +129,13 @@ test "the review says so if she teed that stretch" {
 
 test "a miss can be wider than any aim" {
   var player = Player(1851891174696837309)
-  screen =
-    player.press(keys_to_line_up(player.app, rolling.Putt { aim: 48, strength: 180 }) + " \r")
+  screen = player.play(rolling.Putt { aim: 48, strength: 180 })
   expect screen.contains("76 in right")
 }
 
 test "any putt's review fits on the screen" (number: green.Number, putt: rolling.Putt) {
   var player = Player(number)
-  screen = player.press(keys_to_line_up(player.app, putt) + " \r")
+  screen = player.play(putt)
   expect player.app.stage is :reviewing(_, _) and not screen.contains("…")
 }
 
@@ -173,7 +174,7 @@ test "a golfer is told her habit" {
     _ = player.press("n")
     best = player.app.green.best
     putt = rolling.Putt { ..best, aim: best.aim * percent / 100 }
-    screen = player.press(keys_to_line_up(player.app, putt) + " \r")
+    screen = player.play(putt)
   }
 
   expect screen.contains(verdict) and screen.contains(advice) and not screen.contains("…")

@@ -2,18 +2,24 @@
 import json
 import extra/tui
 import server/scenarios { HostProcess, main_host, read_file, start_command, wait, write_file }
-import ./app { App }
+import ./green { Green }
 import ./main
 import ./record { Record }
 import ./rolling { Putt }
 import ./tee { Verdict }
-import ./testing/player { keys_to_line_up }
+import ./testing/keys { keys_to_play }
 import ./testing/screen { Screen }
 
 fn open_window(green: Int) -> HostProcess {
   window = start_command("--record putts.json --green {green}", has_terminal: true)
   wait(1s)
   window
+}
+
+// Plays a putt on this green, where she hasn't aimed yet, and skips to its review.
+fn play_in(window: HostProcess, green: Int, putt: Putt) {
+  window.type_text(keys_to_play(Green(green).level_putt(), putt))
+  wait(1s)
 }
 
 fn frame_of(window: HostProcess) -> tui.Frame {
@@ -123,16 +129,13 @@ test "a record that doesn't say how wide her misses were takes them to be wide" 
 
 test "a short putt keeps the mark that it had, whichever version saved it" with scenarios {
   scenarios.run(main.main, autostart: false, () => {
-    keys = keys_to_line_up(App(27, Record()), Putt { aim: 22, strength: 126 }) + " \r"
-
     // The version before saved this for the same putt.
     opening = `{"attempts":{"a":{"green":27,"outcome":"short","allowed":22,"needed":18}`
     is_in_record = each(false, true)
     if is_in_record { write_file("putts.json", opening + "}}\n") }
 
     first = open_window(27)
-    first.type_text(keys)
-    wait(1s)
+    play_in(first, 27, Putt { aim: 22, strength: 126 })
     mark = if is_in_record { "▲" } else { "●" }
     expect marks_on(first) == mark and screen_of(first).contains("Too soft to judge the line.")
     first.type_text("q")
@@ -164,7 +167,9 @@ test "each putt's verdict is saved with it, and outlasts the sitting" with scena
 
 // Tees so many feet out on the line, putts, and returns the words on the feet page.
 fn tee_and_putt(window: HostProcess, green: Int, out: Int, putt: Putt) -> Text {
-  window.type_text("w".repeat(out) + "t" + keys_to_line_up(App(green, Record()), putt) + " \rf")
+  window.type_text("w".repeat(out) + "t")
+  play_in(window, green, putt)
+  window.type_text("f")
   wait(1s)
   expect screen_of(window).contains("Green {green},")
   panel_of(window)
@@ -222,8 +227,9 @@ test "a verdict that was saved when the stretch was counted another way is kept"
     opening = `{"attempts":{"a":` + old_putt
     write_file("putts.json", opening + "}}\n")
     window = open_window(117)
-    keys = keys_to_line_up(App(117, Record()), Putt { aim: 72, strength: 168 })
-    window.type_text("w".repeat(11) + "d".repeat(6) + "t" + keys + " \rf")
+    window.type_text("w".repeat(11) + "d".repeat(6) + "t")
+    play_in(window, 117, Putt { aim: 72, strength: 168 })
+    window.type_text("f")
     wait(1s)
     expect panel_of(window).ends_with("On it 0, early 1, late 0, aside 0")
     expect saved_tees() == [some(:early), some(:on_it)]

@@ -5,8 +5,9 @@ import extra/tui
 import ../app { App }
 import ../green
 import ../record { Record }
-import ../rolling
+import ../rolling { Putt }
 import ../view
+import ./keys { keys_to_line_up, keys_to_play }
 import ./screen { Screen }
 
 pub type Player { pub app: App, pub session: ui.Session }
@@ -29,27 +30,20 @@ pub fn Player.press(edit self, keys: Str) -> Text {
   @frame().text()
 }
 
-// Returns the keys that go from the stroll to having this putt lined up.
-pub fn keys_to_line_up(app: App, putt: rolling.Putt) -> Text {
-  (right, harder) = ((putt.aim - app.putt.aim) / 2, (putt.strength - app.putt.strength) / 6)
-  "\r"
-    + (if right < 0 { "a" } else { "d" }).repeat(right.abs())
-    + (if harder < 0 { "s" } else { "w" }).repeat(harder.abs())
-}
+// Goes from the stroll to having this putt lined up, or the nearest that the keys can choose.
+pub fn Player.line_up(edit self, putt: Putt) -> Text { @press(keys_to_line_up(@app.putt, putt)) }
 
-// Strikes the putt, or the nearest that the keys can choose, and skips to its review.
-pub fn review_of(number: green.Number, putt: rolling.Putt) -> Player {
-  var player = Player(number)
-  _ = player.press(keys_to_line_up(player.app, putt) + " \r")
-  player
-}
-
-// Strikes the putt from the stroll, and skips to its review.
-pub fn Player.play(edit self, putt: rolling.Putt) -> Text {
-  @press(keys_to_line_up(@app, putt) + " \r")
-}
+// Lines up the putt, strikes it and skips to its review.
+pub fn Player.play(edit self, putt: Putt) -> Text { @press(keys_to_play(@app.putt, putt)) }
 
 pub fn Player.play_best(edit self) -> Text { @play(@app.green.best) }
+
+// Returns a player who is reviewing this putt, which was her first.
+pub fn review_of(number: green.Number, putt: Putt) -> Player {
+  var player = Player(number)
+  _ = player.play(putt)
+  player
+}
 
 pub fn Player.screen(edit self) -> Screen { Screen.of(@frame()) }
 
