@@ -137,7 +137,7 @@ fn ending_after(letters: Str) -> List<Text> {
 
   var player = Player(1, record: record)
   _ = player.press("t\r \rf")
-  player.screen().panel().lines()[19..].map(line => copy line)
+  player.screen().tee_record()
 }
 
 test "a habit takes five tees among her last 20 reads, and over half of those" {

@@ -20,7 +20,7 @@ test "] takes her to the next number with a fresh stroll, and her putt counts th
   expect aiming.contains("straight at the cup") and aiming.contains("▼ 14 ft on level ground")
 
   review = player.play(Putt { aim: -30, strength: 156 })
-  expect player.screen().panel().lines()[0] == "Holed" and review.contains("You set no tee.")
+  expect player.review().outcome == "Holed" and review.contains("You set no tee.")
   expect player.app.record.attempts.map((_, attempt) => attempt.green) == [4]
   expect player.press("n").contains("Green 1,")
 }
@@ -64,13 +64,13 @@ test "a green that she leafs past is unplayed, and one that she leafs back to is
   expect player.play(Putt { aim: 18, strength: 156 }).contains("It's in the cup!")
   expect player.press("n").contains("Green 1,")
   _ = player.play(Putt { aim: 0, strength: 180 })
-  expect player.screen().panel().lines()[0] == "Missed low"
+  expect player.review().outcome == "Missed low"
   expect player.press("n").contains("Green 2,") and player.screen().marks() == "●▼"
 
   expect player.press("[").contains("Green 1,")
   _ = player.press("w".repeat(10) + "t")
   review = player.play(Putt { aim: 10, strength: 168 })
-  expect player.screen().panel().lines()[0] == "Holed"
+  expect player.review().outcome == "Holed"
   expect review.contains("Your tee was on it. Well chosen.")
   expect review.contains("Your record: 3 putts") and player.screen().marks() == "●▼"
   _ = player.press("f")
@@ -109,6 +109,6 @@ test "leafing to a green that she hasn't strolled is the same as starting on it 
 
 test "the stroll's key line names both keys, and fits" {
   var player = Player(1)
-  expect player.press("").lines()[23]
+  expect player.screen().key_line()
     == "Arrows walk   t set tee   Enter take aim   [ ] leaf through greens   q quit"
 }

@@ -35,7 +35,7 @@ test "she comes back to her spot, her tee and her putt, until she strikes it" {
   aiming = player.press("\r")
   expect aiming.contains("18 in right of the cup") and aiming.contains("▼ 13 ft on level ground")
   expect player.press(" \r").contains("Your tee was on it. Well chosen.")
-  expect player.screen().panel().lines()[0] == "Holed"
+  expect player.review().outcome == "Holed"
   _ = player.press("f")
   expect player.screen().feet_rows().filter(row => row.felt != "-").map(row => row.out)
     == [0, 1, 2, 3, 4, 5]

@@ -1,29 +1,32 @@
 // What the words beside the chart tell her about a putt, and about her record.
 import ./green { Green, Number }
-import ./testing/player { Player, review_of }
 import ./record { Attempt, Record }
 import ./rolling { Putt }
 import ./shot { Outcome }
+import ./testing/player { Player, review_of }
+import ./testing/screen { Review }
 
 test "the review names what the ball did on this green" (number: Number, putt: Putt) {
   green = Green(number)
   var player = review_of(number, each(putt, green.best))
   rolled = rolling.roll(green.ground, green.length, player.app.putt)
-  lines = player.screen().panel().lines()
+  review = player.review()
   if rolled.is_holed {
-    expect lines[..2] == ["Holed", "It's in the cup!"]
+    expect review.outcome == "Holed" and review.finish == "It's in the cup!"
     return
   }
 
   passing = rolled.path.first_where(ball => ball.position.y >= F64(green.length)) else {
-    expect lines[0] == "Short" and lines[1].ends_with(" short.")
+    expect review.outcome == "Short" and review.finish.ends_with(" short.")
     return
   }
 
   is_downhill = passing.position.x * green.ground.fall_at(rolling.cup_at(green.length)).x > 0.0
-  expect lines[0] == if is_downhill { "Missed low" } else { "Missed high" }
+  expect review.outcome == if is_downhill { "Missed low" } else { "Missed high" }
   if passing.position.x.abs() > 0.05 {
-    expect lines[1].contains(if passing.position.x > 0.0 { " in right, " } else { " in left, " })
+    expect review.finish.contains(
+      if passing.position.x > 0.0 { " in right, " } else { " in left, " }
+    )
   }
 }
 
@@ -33,23 +36,23 @@ test "the review says where the ball finished" {
     (-30, 360, "22 in left, and into the rough."),
     (-10, 300, "Over the cup, and into the rough."),
   )
-  expect review_of(4, Putt { aim, strength }).screen().panel().lines()[1] == words
+  expect review_of(4, Putt { aim, strength }).review().finish == words
 }
 
 // No putt on the first 1,500 greens has a longer line than this.
 test "the longest words for a short putt fit the window" {
-  expect review_of(1, Putt { aim: 64, strength: 42 }).screen().panel().lines()[1]
+  expect review_of(1, Putt { aim: 64, strength: 42 }).review().finish
     == "15 in right, and 10 ft 10 in short."
 }
 
 test "a ball that curls back from level with the cup isn't said to be past it" {
-  expect review_of(130, Putt { aim: 70, strength: 192 }).screen().panel().lines()[..2]
-    == ["Missed low", "93 in right, and 1 in short."]
+  review = review_of(130, Putt { aim: 70, strength: 192 }).review()
+  expect review.outcome == "Missed low" and review.finish == "93 in right, and 1 in short."
 }
 
 test "a ball that the rough catches before it's level with the cup is said to be there" {
-  expect review_of(585, Putt { aim: 72, strength: 222 }).screen().panel().lines()[..2]
-    == ["Short", "It ran wide, into the rough."]
+  review = review_of(585, Putt { aim: 72, strength: 222 }).review()
+  expect review.outcome == "Short" and review.finish == "It ran wide, into the rough."
 }
 
 // Green 4's best putt is 30 inches left, with a strength of 156.
@@ -64,21 +67,13 @@ test "the advice compares her curve and her pace with the best putt's" {
     (-32, 162, "Very nearly."),
     (-30, 156, "Well read."),
   )
-  expect review_of(4, Putt { aim, strength }).screen().panel().lines()[5] == advice
+  expect review_of(4, Putt { aim, strength }).review().advice == advice
 }
 
 test "a putt that's aimed far off can stop short and be too firm" {
-  lines = review_of(109, Putt { aim: 72, strength: 108 }).screen().panel().lines()
-  expect lines[1] == "59 in right, and 1 ft 7 in short." and lines[5] == "Too much curve, too firm."
-}
-
-// What a review says of a putt, and the record's row of marks.
-data Verdict { outcome: Text, finish: Text, advice: Text, marks: Text }
-
-fn Player.verdict(edit self) -> Verdict {
-  screen = @screen()
-  lines = screen.panel().lines()
-  Verdict { outcome: lines[0], finish: lines[1], advice: lines[5], marks: screen.marks() }
+  review = review_of(109, Putt { aim: 72, strength: 108 }).review()
+  expect review.finish == "59 in right, and 1 ft 7 in short."
+  expect review.advice == "Too much curve, too firm."
 }
 
 test "five firm putts that miss high aren't a habit of too little curve" {
@@ -92,8 +87,8 @@ test "five firm putts that miss high aren't a habit of too little curve" {
   ] {
     _ = player.press("n")
     _ = player.play(Putt { aim, strength })
-    verdict = player.verdict()
-    expect verdict.outcome == "Missed high" and verdict.advice == advice
+    review = player.review()
+    expect review.outcome == "Missed high" and review.advice == advice
   }
 
   expect player.screen()
@@ -121,7 +116,7 @@ test "a miss is blamed on her read only if her aim and her ball are both over 2 
     (2, 18, 228, "Missed high", "6 in right, and 3 ft 7 in past.", "Good line, too firm.", "●"),
   )
   var player = review_of(number, Putt { aim, strength })
-  expect player.verdict() == Verdict { outcome, finish, advice, marks }
+  expect player.review() == Review { outcome, finish, advice, marks }
 }
 
 // The best putts on greens 45 and 240 are 36 inches right at 10 ft, and 22 left at 14 ft 6 in.
@@ -133,20 +128,20 @@ test "a miss has a good line only if her aim or her ball is within 2 inches" {
     (240, -26, 162, "Missed low", "5 in right, and 1 in past.", "Too soft to judge the line."),
   )
   var player = review_of(number, Putt { aim, strength })
-  expect player.verdict() == Verdict { outcome, finish, advice, marks: "●" }
+  expect player.review() == Review { outcome, finish, advice, marks: "●" }
 }
 
 test "a short putt says how wide it stopped, unless that rounds to nothing" {
   var player = review_of(31, Putt { aim: 12, strength: 102 })
-  expect player.verdict() == Verdict {
+  expect player.review() == Review {
     outcome: "Short",
     finish: "37 in right, and 1 in short.",
     advice: "Too little curve, too soft.",
     marks: "▼",
   }
 
-  expect review_of(1, Putt { aim: 12, strength: 144 }).screen().panel().lines()[..2]
-    == ["Short", "It stopped 1 ft 2 in short."]
+  review = review_of(1, Putt { aim: 12, strength: 144 }).review()
+  expect review.outcome == "Short" and review.finish == "It stopped 1 ft 2 in short."
 }
 
 // The high side of both greens is the right.
@@ -156,13 +151,13 @@ test "a short putt that stopped on the other side from her aim's error doesn't j
     (5, 12, 36, "2 in right, and 9 ft 6 in short."),
   )
   var player = review_of(number, Putt { aim, strength })
-  expect player.verdict()
-    == Verdict { outcome: "Short", finish, advice: "Too soft to judge the line.", marks: "●" }
+  expect player.review()
+    == Review { outcome: "Short", finish, advice: "Too soft to judge the line.", marks: "●" }
 }
 
 test "a short putt that stopped on neither side still goes by its aim" {
   var player = review_of(27, Putt { aim: 26, strength: 126 })
-  expect player.verdict() == Verdict {
+  expect player.review() == Review {
     outcome: "Short",
     finish: "It stopped 3 in short.",
     advice: "Too much curve, good pace.",

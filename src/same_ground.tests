@@ -46,13 +46,13 @@ fn weights_in(row: Str) -> List<Int> {
 }
 
 fn expect_weight_is_downhill(panel: Str, tilt: Tilt) {
-  rows = panel.lines()[1..5].map(weights_in)
-  expect rows.sum(row => row[1] - row[0]).sign() == tilt.right.sign()
+  [_heading, toes, balls, arches, heels, ..] = panel.lines() else panic("there are no soles")
+  expect [toes, balls, arches, heels].map(weights_in).sum(row => row[1] - row[0]).sign()
+    == tilt.right.sign()
 
   // On the steepest side slopes one sole is blank and the other full, from heel to toe.
-  (toes, heels) = (rows[0], rows[3])
   is_all_on_one_foot = tilt.right.abs() - tilt.forward.abs() >= 3
-  expect (toes.sum() - heels.sum()).sign()
+  expect (weights_in(toes).sum() - weights_in(heels).sum()).sign()
     == if is_all_on_one_foot { 0 } else { tilt.forward.sign() }
 }
 

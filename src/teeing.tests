@@ -78,14 +78,12 @@ test "a tee changes no roll, outcome or mark" (number: Number, putt: Putt, steps
   expect teed.app.stage == plain.app.stage and teed.screen().marks() == plain.screen().marks()
 }
 
-fn Player.verdict(edit self) -> Text { @screen().panel().lines()[9] }
-
 test "she can tee with no steps left" {
   var player = Player(7)
   expect player.press("w".repeat(13) + "s".repeat(7) + "t").contains(" 0 steps left")
   screen = player.play_best()
   expect screen.contains("You   14 in right, 12 ft 6 in") and screen.contains("It's in the cup!")
-  expect player.verdict() == "Your tee was on it. Well chosen."
+  expect player.review().tee == "Your tee was on it. Well chosen."
   expect player.screen().tees() == [vec2(0.0, 6.0)]
 }
 
@@ -106,7 +104,7 @@ test "her tee is judged where it stood when she struck" {
   var player = Player(7)
   _ = player.press(keys)
   _ = player.play_best()
-  expect player.screen().bend_feet() == (3, 6) and player.verdict() == verdict
+  expect player.screen().bend_feet() == (3, 6) and player.review().tee == verdict
 }
 
 test "any tee's verdict follows from the feet that the review prints" (
@@ -123,7 +121,7 @@ test "any tee's verdict follows from the feet that the review prints" (
   (first, last) = player.screen().bend_feet()
   stretch = Shot(Green(number), player.app.putt).bend_path().map(ball => ball.position)
   expect "{first} {last}" == "{stretch[0].y.to_fixed(0)} {stretch[stretch.size - 1].y.to_fixed(0)}"
-  expect player.verdict()
+  expect player.review().tee
     == if y < first {
       "Your tee was {first - y} ft too early."
     } else if y > last {
@@ -141,7 +139,7 @@ test "a wide putt's stretch is counted toward the cup, as her tee is" {
   screen = player.play(Putt { aim: 72, strength: 168 })
   expect Shot(Green(117), player.app.putt).is_at_bend(vec2(6.0, 11.0))
   expect screen.contains("Bent most from 11 to 13 ft out")
-  expect player.verdict() == "Your tee was on it. Well chosen."
+  expect player.review().tee == "Your tee was on it. Well chosen."
   _ = player.press("f")
   expect player.screen().feet_rows().filter(row => row.is_marked).map(row => row.out)
     == [11, 12, 13]
@@ -155,7 +153,7 @@ test "of two stretches that bend the ball about equally, only the greater judges
   var player = Player(39)
   _ = player.press("wwt")
   expect player.play(Putt { aim, strength: 156 }).contains("It's in the cup!")
-  expect player.screen().bend_feet() == feet and player.verdict() == verdict
+  expect player.screen().bend_feet() == feet and player.review().tee == verdict
 }
 
 test "each end of the stretch is rounded to the nearest foot toward the cup" {

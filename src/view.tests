@@ -67,7 +67,7 @@ data Sight { title: List<Text>, below: List<List<tui.Run>> }
 
 fn Player.sight(edit self) -> Sight {
   frame = @frame()
-  title = frame.text().lines()[0].replace("Green {@app.green.number},", "")
+  title = frame.text().cut('\n').0.replace("Green {@app.green.number},", "")
   Sight { title: title.words().map(word => "{word}"), below: frame.runs()[1..] }
 }
 

@@ -8,7 +8,7 @@ import ../record { Record }
 import ../rolling { Putt }
 import ../view
 import ./keys { keys_to_line_up, keys_to_play }
-import ./screen { Screen }
+import ./screen { Review, Screen }
 
 pub type Player { pub app: App, pub session: ui.Session }
 
@@ -46,6 +46,8 @@ pub fn review_of(number: green.Number, putt: Putt) -> Player {
 }
 
 pub fn Player.screen(edit self) -> Screen { Screen.of(@frame()) }
+
+pub fn Player.review(edit self) -> Review { @screen().review() }
 
 // Returns what a terminal with these colors shows, once it has been sent the nearest that it has.
 pub fn Player.screen_in(edit self, palette: ColorSupport) -> Screen {

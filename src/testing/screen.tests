@@ -26,11 +26,14 @@ pub fn Screen.of(frame: tui.Frame) -> Screen {
   Screen { rows }
 }
 
+// Returns the bottom line, which names the keys.
+pub fn Screen.key_line(self) -> Text { text_of(@rows[@rows.size - 1]) }
+
+fn text_of(cells: [Cell]) -> Text { cells.map(cell => "{cell.glyph}").join("").trim_end() }
+
 // Returns the words beside the chart.
 pub fn Screen.panel(self) -> Text {
-  @rows[1..22]
-    .map(row => row[panel_column..].map(cell => "{cell.glyph}").join("").trim_end() + "\n")
-    .join("")
+  @rows[1..22].map(row => text_of(row[panel_column..]) + "\n").join("")
 }
 
 // Returns the words beside the chart as one line.
@@ -40,6 +43,21 @@ pub fn Screen.panel_words(self) -> Text { @panel().words().list().join(" ") }
 pub fn Screen.marks(self) -> Text {
   @panel().lines().first_where(line => ["▼", "●", "▲"].any(mark => line.starts_with(mark)))
     else panic("there are no marks")
+}
+
+// What a review says of a putt, and the record's row of marks below it.
+pub data Review {
+  outcome: Text,
+  finish: Text,
+  advice: Text,
+  tee: Text = "You set no tee.",
+  marks: Text,
+}
+
+pub fn Screen.review(self) -> Review {
+  [outcome, finish, "", _hers, _best, advice, "", _bend, _drift, tee, ..] =
+    @panel().lines() else panic("there's no review")
+  Review { outcome, finish, advice, tee, marks: @marks() }
 }
 
 // Returns A and B from the review's "Bent most from A to B ft out".
@@ -60,6 +78,11 @@ pub fn Screen.feet_rows(self) -> List<FeetRow> {
     is_marked: line[0] == '*',
     has_tee: line[2] == 'T',
   })
+}
+
+// Returns the feet page's last two lines, which count her tees and tell of any habit.
+pub fn Screen.tee_record(self) -> List<Text> {
+  @panel().lines().last_items(2).map(line => copy line)
 }
 
 // Returns the style of each sample of a line beside the chart.
