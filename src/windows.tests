@@ -1,47 +1,11 @@
-// These tests run copies of the real main on a simulated machine, whose disk can fail.
-import json
-import extra/tui
+// Playing in several windows at once, which share the record's file.
 import server/scenarios { HostProcess, main_host, read_file, start_command, wait, write_file }
-import ./green { Green }
 import ./main
-import ./record { Record }
 import ./rolling { Putt }
-import ./tee { Verdict }
-import ./testing/keys { keys_to_play }
-import ./testing/screen { Screen }
-
-fn open_window(green: Int) -> HostProcess {
-  window = start_command("--record putts.json --green {green}", has_terminal: true)
-  wait(1s)
-  window
+import ./testing/machine {
+  best_on_7, marks_on, one_putt, open_window, panel_of, play_in, putts_by_green, saved_tees,
+  saved_text, screen_of,
 }
-
-// Plays a putt on this green, where she hasn't aimed yet, and skips to its review.
-fn play_in(window: HostProcess, green: Int, putt: Putt) {
-  window.type_text(keys_to_play(Green(green).level_putt(), putt))
-  wait(1s)
-}
-
-fn frame_of(window: HostProcess) -> tui.Frame {
-  var pane = tui.Pane.new(80, 24, 0)
-  _ = pane.push(window.terminal_output().bytes)
-  pane.frame(0)
-}
-
-fn screen_of(window: HostProcess) -> Text { frame_of(window).text() }
-
-fn panel_of(window: HostProcess) -> Text { Screen.of(frame_of(window)).panel_words() }
-
-fn marks_on(window: HostProcess) -> Text { Screen.of(frame_of(window)).marks() }
-
-// Counts the attempts on each of greens 1 to 3.
-fn putts_by_green() -> List<Int> {
-  record = json.decode<Record>(read_file("putts.json") else panic("there's no record"))
-  List.filled_by(3, index => record.attempts.count((_, attempt) => attempt.green == index + 1))
-}
-
-// Strikes a putt, skips its roll and goes back to the same green.
-const one_putt = "\r \rr"
 
 test "three windows at once count each putt once" with scenarios {
   scenarios.run(main.main, autostart: false, () => {
@@ -144,14 +108,6 @@ test "a short putt keeps the mark that it had, whichever version saved it" with 
       and saved.starts_with(opening + ",") == is_in_record
   })
 }
-
-fn saved_tees() -> List<Verdict?> {
-  record = json.decode<Record>(read_file("putts.json") else panic("there's no record"))
-  record.attempts.map((_, attempt) => attempt.tee)
-}
-
-// These keys play green 7's best putt, which bends most from 3 to 6 ft out.
-const best_on_7 = "\rdddddddsss \r"
 
 test "each putt's verdict is saved with it, and outlasts the sitting" with scenarios {
   scenarios.run(main.main, autostart: false, () => {
@@ -264,10 +220,10 @@ test "a window that leafs leaves the file alone, while another saves a putt" wit
       wait(1m)
     })
 
-    saved = read_file("putts.json")
+    saved = saved_text()
     expect screen_of(leafer).contains("Green 3,") and putts_by_green() == [1, 1, 0]
     leafer.type_text("wwt[[]q")
-    expect leafer.wait_for_exit(10s) == 0 and read_file("putts.json") == saved
+    expect leafer.wait_for_exit(10s) == 0 and saved_text() == saved
   })
 }
 
