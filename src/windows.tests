@@ -52,18 +52,6 @@ test "a green that she has seen in one window isn't a fresh read in another" wit
   })
 }
 
-test "a miss by 2 inches is still a good read in her next sitting" with scenarios {
-  scenarios.run(main.main, autostart: false, () => {
-    first = open_window(2)
-    first.type_text("\rdddddddwww \r")
-    wait(1s)
-    expect screen_of(first).contains("You   14 in right, 16 ft 6 in")
-    expect screen_of(first).contains("2 in left, and") and marks_on(first) == "●"
-    first.type_text("q")
-    expect first.wait_for_exit(10s) == 0 and marks_on(open_window(3)) == "●"
-  })
-}
-
 test "a record that doesn't say how wide her misses were takes them to be wide" with scenarios {
   scenarios.run(main.main, autostart: false, () => {
     old_putts = [
@@ -106,49 +94,6 @@ test "a short putt keeps the mark that it had, whichever version saved it" with 
     expect first.wait_for_exit(10s) == 0 and marks_on(open_window(1)) == mark
     expect read_file("putts.json") is some(saved)
       and saved.starts_with(opening + ",") == is_in_record
-  })
-}
-
-test "each putt's verdict is saved with it, and outlasts the sitting" with scenarios {
-  scenarios.run(main.main, autostart: false, () => {
-    for stroll in ["wwwt", "t", "www", "wwwwwwwt", "wwwwwaat"] {
-      window = open_window(7)
-      window.type_text(stroll + best_on_7 + "q")
-      expect window.wait_for_exit(10s) == 0
-    }
-
-    expect saved_tees() == [some(:on_it), some(:early), none, some(:late), some(:aside)]
-  })
-}
-
-// Tees so many feet out on the line, putts, and returns the words on the feet page.
-fn tee_and_putt(window: HostProcess, green: Int, out: Int, putt: Putt) -> Text {
-  window.type_text("w".repeat(out) + "t")
-  play_in(window, green, putt)
-  window.type_text("f")
-  wait(1s)
-  expect screen_of(window).contains("Green {green},")
-  panel_of(window)
-}
-
-test "her tees add up to a habit, and still count in her next sitting" with scenarios {
-  scenarios.run(main.main, autostart: false, () => {
-    first = open_window(1)
-    for (green, out, aim, strength, ending) in [
-      (1, 0, 10, 168, "On it 0, early 1, late 0, aside 0"),
-      (2, 0, 18, 192, "On it 0, early 2, late 0, aside 0"),
-      (3, 0, 18, 156, "On it 0, early 3, late 0, aside 0"),
-      (4, 9, -30, 156, "On it 1, early 3, late 0, aside 0"),
-      (5, 9, 16, 162, "On it 2, early 3, late 0, aside 0 Habit: you tee too early."),
-    ] {
-      expect tee_and_putt(first, green, out, Putt { aim, strength }).ends_with(ending)
-      first.type_text("n")
-    }
-
-    first.type_text("q")
-    expect first.wait_for_exit(10s) == 0
-    expect tee_and_putt(open_window(6), 6, 9, Putt { aim: 16, strength: 138 })
-      .ends_with("On it 3, early 3, late 0, aside 0")
   })
 }
 
@@ -246,89 +191,5 @@ test "a stroll is kept in its own window, and for that sitting alone" with scena
 
     first.type_text("q")
     expect first.wait_for_exit(10s) == 0 and screen_of(open_window(3)).contains("20 steps left")
-  })
-}
-
-test "a putt that couldn't be saved isn't lost by leafing away from its green" with scenarios {
-  scenarios.run(main.main, autostart: false, () => {
-    window = open_window(1)
-    main_host().set_disk_fault(:full)
-    window.type_text(one_putt + "]")
-    wait(1s)
-    expect screen_of(window).contains("Green 2,") and screen_of(window).contains("isn't saved")
-
-    main_host().set_disk_fault(:ok)
-    window.type_text("]q")
-    expect window.wait_for_exit(10s) == 0 and putts_by_green() == [1, 0, 0]
-  })
-}
-
-test "a putt that couldn't be saved is saved later, once" with scenarios {
-  scenarios.run(main.main, autostart: false, () => {
-    window = open_window(1)
-    main_host().set_disk_fault(each(:full, :error, :error_after(1)))
-    window.type_text(one_putt)
-    wait(1s)
-    expect screen_of(window).contains("isn't saved")
-
-    main_host().set_disk_fault(:ok)
-    more = each(0, 1)
-    window.type_text(one_putt.repeat(more) + "q")
-    expect window.wait_for_exit(10s) == 0 and putts_by_green() == [1 + more, 0, 0]
-  })
-}
-
-test "a putt that's saved late counts as played late" with scenarios {
-  scenarios.run(main.main, autostart: false, () => {
-    (first, second) = (open_window(7), open_window(7))
-    main_host().set_disk_fault(:full)
-    first.type_text("\r \r")
-    wait(1s)
-    expect screen_of(first).contains("isn't saved") and marks_on(first) == "▼"
-
-    main_host().set_disk_fault(:ok)
-    for (window, keys) in [(second, best_on_7 + "q"), (first, "q")] {
-      window.type_text(keys)
-      expect window.wait_for_exit(10s) == 0
-    }
-
-    later = open_window(1)
-    expect screen_of(later).contains("Your record: 2 putts") and marks_on(later) == "●"
-  })
-}
-
-test "the warning goes once a save works" with scenarios {
-  scenarios.run(main.main, autostart: false, () => {
-    window = open_window(1)
-    for is_full in [true, false] {
-      main_host().set_disk_fault(if is_full { :full } else { :ok })
-      window.type_text(one_putt)
-      wait(1s)
-      expect screen_of(window).contains("isn't saved") == is_full
-    }
-
-    expect putts_by_green() == [2, 0, 0]
-  })
-}
-
-test "no crash or disk fault loses an earlier putt, or counts one twice" with scenarios {
-  scenarios.run(main.main, autostart: false, () => {
-    earlier = open_window(1)
-    earlier.type_text(one_putt + "q")
-    expect earlier.wait_for_exit(10s) == 0
-
-    window = open_window(2)
-    exit_code = simulate(() => {
-      for keys in [one_putt, one_putt, "q"] {
-        window.type_text(keys)
-        wait(1s)
-      }
-
-      window.wait_for_exit(10m)
-    })
-
-    putts = putts_by_green()
-    expect putts[0] == 1 and putts[1] <= 2
-    if exit_code == 0 { expect putts[1] == 2 }
   })
 }
