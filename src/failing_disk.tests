@@ -1,10 +1,7 @@
 // Saving her putts when the disk fails, or the program crashes.
-import server/scenarios { HostProcess, main_host, read_file, start_command, wait, write_file }
+import server/scenarios { main_host, wait }
 import ./main
-import ./testing/machine {
-  best_on_7, marks_on, one_putt, open_window, panel_of, play_in, putts_by_green, saved_tees,
-  saved_text, screen_of,
-}
+import ./testing/machine { best_on_7, marks_on, one_putt, open_window, putts_by_green, screen_of }
 
 test "a putt that couldn't be saved is saved later, once" with scenarios {
   scenarios.run(main.main, autostart: false, () => {

@@ -1,10 +1,9 @@
 // What's saved with each putt, and what her next sitting makes of it.
-import server/scenarios { HostProcess, main_host, read_file, start_command, wait, write_file }
+import server/scenarios { HostProcess, wait }
 import ./main
 import ./rolling { Putt }
 import ./testing/machine {
-  best_on_7, marks_on, one_putt, open_window, panel_of, play_in, putts_by_green, saved_tees,
-  saved_text, screen_of,
+  best_on_7, marks_on, open_window, panel_of, play_in, saved_tees, screen_of,
 }
 
 test "a miss by 2 inches is still a good read in her next sitting" with scenarios {

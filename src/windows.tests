@@ -1,9 +1,8 @@
 // Playing in several windows at once, which share the record's file.
-import server/scenarios { HostProcess, main_host, read_file, start_command, wait, write_file }
+import server/scenarios { wait }
 import ./main
 import ./testing/machine {
-  best_on_7, marks_on, one_putt, open_window, panel_of, play_in, putts_by_green, saved_tees,
-  saved_text, screen_of,
+  best_on_7, one_putt, open_window, panel_of, putts_by_green, saved_tees, saved_text, screen_of,
 }
 
 test "three windows at once count each putt once" with scenarios {
