@@ -3,7 +3,6 @@ import ./green { Green, Number }
 import ./record { Attempt, Record }
 import ./rolling { Putt }
 import ./tee { Verdict }
-import ./testing/keys { down, keys_to_line_up, left, right, up }
 import ./testing/player { Player, review_of }
 
 fn falls_left(percents: [Int]) -> List<Text> {
@@ -66,22 +65,6 @@ test "f does nothing before the review" {
   }
 
   expect player.press("\r").contains("Bent most from")
-}
-
-test "no walking key adds to her stroll once she has struck" {
-  key = each(up, down, right, left, "w", "a", "s", "d", "h", "j", "k", "l")
-  var player = Player(3), idle = Player(3)
-  putt = "wwwww" + keys_to_line_up(player.app.putt, Putt { aim: 18, strength: 156 }) + " "
-
-  // These reach the roll, the usual page, the feet page and a second look at the roll.
-  for keys in [putt, "\r", "f", "v", "\rf"] {
-    _ = idle.press(keys)
-    _ = player.press(keys + key.repeat(3))
-    expect player.app.stroll == idle.app.stroll and player.screen() == idle.screen()
-  }
-
-  expect player.screen().feet_rows().filter(row => row.felt == "-").map(row => row.out)
-    == [6, 7, 8, 9, 10, 11]
 }
 
 test "a tee behind the ball or beyond the cup has no row" {

@@ -1,5 +1,7 @@
 import ./green { Green, Number }
 import ./rolling { Putt }
+import ./testing/keys { down, escape, keys_to_line_up, left, right, up }
+import ./testing/player { Player }
 
 const level = Ground { fall: vec2(0.0, 0.0) }
 
@@ -43,4 +45,39 @@ test "a ball sets off curving the way that she feels the ground fall" (number: N
   path = rolling.roll(green.ground, green.length, Putt { aim: 0, strength: 120 }).path
   percent = path[1].velocity.x / (rolling.gravity * rolling.tick_seconds) * 100.0
   expect (percent - F64(felt.right)).abs() < 0.52
+}
+
+test "arrows and letters walk, and the screen shows the tilt where she stands" {
+  var player = Player(1)
+  expect player.press("").contains("20 steps left")
+  screen = player.press("{up}{up}wk{left}ahdsj")
+  expect player.app.stroll.feet == Spot { x: -2, y: 2 }
+  expect screen.contains("10 steps left")
+}
+
+test "she's told when the stroll is over" {
+  var player = Player(1)
+  screen = player.press("ad".repeat(15))
+  expect screen.contains("0 steps left") and screen.contains("end of your stroll")
+}
+
+test "going back to the stroll gives her no more steps" {
+  var player = Player(1)
+  expect player.press("www\rww{escape}").contains("17 steps left")
+}
+
+test "no walking key adds to her stroll once she has struck" {
+  key = each(up, down, right, left, "w", "a", "s", "d", "h", "j", "k", "l")
+  var player = Player(3), idle = Player(3)
+  putt = "wwwww" + keys_to_line_up(player.app.putt, Putt { aim: 18, strength: 156 }) + " "
+
+  // These reach the roll, the usual page, the feet page and a second look at the roll.
+  for keys in [putt, "\r", "f", "v", "\rf"] {
+    _ = idle.press(keys)
+    _ = player.press(keys + key.repeat(3))
+    expect player.app.stroll == idle.app.stroll and player.screen() == idle.screen()
+  }
+
+  expect player.screen().feet_rows().filter(row => row.felt == "-").map(row => row.out)
+    == [6, 7, 8, 9, 10, 11]
 }

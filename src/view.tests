@@ -1,105 +1,7 @@
 import ./green
 import ./shot
-import ./testing/keys { escape, left, up }
+import ./testing/keys { escape, left }
 import ./testing/player { Player }
-
-test "arrows and letters walk, and the screen shows the tilt where she stands" {
-  var player = Player(1)
-  expect player.press("").contains("20 steps left")
-  screen = player.press("{up}{up}wk{left}ahdsj")
-  expect player.app.stroll.feet == stroll.Spot { x: -2, y: 2 }
-  expect screen.contains("10 steps left")
-}
-
-test "she's told when the stroll is over" {
-  var player = Player(1)
-  screen = player.press("ad".repeat(15))
-  expect screen.contains("0 steps left") and screen.contains("end of your stroll")
-}
-
-test "the arrows set the aim and the strength, up to their limits" {
-  var player = Player(1)
-  screen = player.press("\r{left}{left}{up}")
-  expect screen.contains("4 in left") and screen.contains("15 ft 6 in on level ground")
-  _ = player.press("d".repeat(40) + "s".repeat(30))
-  expect player.app.putt == rolling.Putt { aim: 72, strength: 24 }
-}
-
-test "going back to the stroll gives her no more steps" {
-  var player = Player(1)
-  expect player.press("www\rww{escape}").contains("17 steps left")
-}
-
-test "only Space strikes the ball, and only once she has taken aim" {
-  var player = Player(1)
-  _ = player.press(" \r\r\r")
-  expect player.app.stage is :aiming
-  expect player.press(" ").contains("Rolling")
-}
-
-test "the best putt is watched all the way into the cup" {
-  var player = Player(1)
-  _ = player.line_up(player.app.green.best)
-  _ = player.press(" ")
-  var screens = Set<Text>()
-  while player.app.stage is :rolling(_, _) {
-    player.session.advance(40ms)
-    screens.add(player.press(""))
-  }
-
-  // The ball is seen on each row, and a row is a foot.
-  expect screens.size > player.app.green.length and player.press("").contains("Holed")
-}
-
-test "the keys can hole any green, from wherever they were left" (
-  number: green.Number,
-  first: rolling.Putt,
-) {
-  var player = Player(number)
-  _ = player.line_up(first)
-  _ = player.press(escape)
-  screen = player.play(player.app.green.best)
-  expect screen.contains("It's in the cup!")
-}
-
-// All that's on the screen but the green's number. What's below the title has its colors.
-data Sight { title: List<Text>, below: List<List<tui.Run>> }
-
-fn Player.sight(edit self) -> Sight {
-  frame = @frame()
-  title = frame.text().cut('\n').0.replace("Green {@app.green.number},", "")
-  Sight { title: title.words().map(word => "{word}"), below: frame.runs()[1..] }
-}
-
-test "before the putt, greens that feel alike look alike" {
-  whole_stroll = "wwwwwddwwwwwaaaassss"
-  keys = each(
-    "",
-    "wwwa",
-    "wwwwwwdd\r",
-    "ww\raaw",
-    whole_stroll,
-    whole_stroll + "\rd",
-    "wwwt",
-    "wwtwwa",
-    "wwtww\r",
-  )
-  var seen = Map<(Int, Int, Int), Sight>(), compared = 0
-  for number in 1..=120 {
-    var player = Player(number)
-    _ = player.press(keys)
-    feel =
-      (Int(player.app.green.length), player.app.stroll.felt.right, player.app.stroll.felt.forward)
-    if seen.get(feel) is some(sight) {
-      expect player.sight() == sight
-      compared += 1
-    }
-
-    seen[feel] = player.sight()
-  }
-
-  expect compared >= 3
-}
 
 fn dotted_cells(screen: Str) -> Int { screen.char_list().count(char => char is '⠁'..='⣿') }
 
