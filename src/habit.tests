@@ -1,3 +1,6 @@
+import ./rolling { Putt }
+import ./testing/player { Player }
+
 // Each letter is a putt that needed 20 inches, and got too Little, too Much or was Holed.
 fn putt_of(green: Number, letter: u8) -> Attempt {
   match letter {
@@ -52,4 +55,22 @@ test "a miss has to pass 3 inches wide to be blamed on her read, and an older on
   miss = putt_of(1, u8(letter))
   expect reading(Attempt { ..miss, wide: each(0, 2) }) == :about_right
   expect reading(Attempt { ..miss, wide: each(some(3), none) }) == blame
+}
+
+test "a golfer is told her habit" {
+  (percent, verdict, advice) = each(
+    (25, "Habit: too little curve (▼) on 6", "Too little curve, good pace."),
+    (100, "No habit", "Well read."),
+    (175, "Habit: too much curve (▲) on 6", "Too much curve, good pace."),
+  )
+  var player = Player(1), screen = ""
+  for _ in 0..6 {
+    _ = player.press("n")
+    best = player.app.green.best
+    putt = Putt { ..best, aim: best.aim * percent / 100 }
+    screen = player.play(putt)
+  }
+
+  expect screen.contains(verdict) and screen.contains(advice) and not screen.contains("…")
+  expect player.press("n").contains(verdict) and not player.press("").contains("…")
 }

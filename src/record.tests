@@ -1,3 +1,6 @@
+import ./testing/keys { escape }
+import ./testing/player { Player }
+
 fn attempt(green: Number, outcome: Outcome) -> Attempt {
   Attempt { green, outcome, allowed: 10, needed: 20 }
 }
@@ -31,4 +34,36 @@ test "a miss keeps how wide it passed, on either side, and no other putt has a w
     each((1, 6, 168, some(3)), (2, 18, 228, some(6)), (1, 10, 168, none), (31, 12, 102, none))
   green = Green(number)
   expect Attempt(green, Shot(green, rolling.Putt { aim, strength })).wide == wide
+}
+
+test "a putt counts as it's struck, but the record is hidden until the ball stops" {
+  var player = Player(4)
+  expect not player.press("\r ").contains("record") and player.app.record.attempts.size == 1
+  screen = player.press("\r")
+  expect screen.contains("Your record: 1 putt") and screen.contains("Missed low 1")
+}
+
+test "whatever she presses, the record has one attempt for each strike" (choices: List<u8>) {
+  keys = ["\r", "\r", " ", " ", escape, "w", "a", "s", "d", "n", "r", "v", "t", "f", "[", "]"]
+  var player = Player(1), outcomes = List<Outcome>()
+  for choice in choices.first_items(40) {
+    was_aiming = player.app.stage is :aiming
+    _ = player.press(keys[choice % keys.size])
+    if was_aiming and player.app.stage is :rolling(struck, _) { outcomes.push(struck.outcome) }
+    player.session.advance(40ms)
+  }
+
+  expect player.app.record.attempts.map((_, attempt) => attempt.outcome) == outcomes
+}
+
+// The claim that a strike is counted relies on its id being new.
+test "no two strikes share an id, even for the same putt in different windows" {
+  var ids = Set<Text>()
+  for _ in 0..10 {
+    var player = Player(1)
+    _ = player.press("\r \rr".repeat(20))
+    ids.extend(player.app.record.attempts.keys())
+  }
+
+  expect ids.size == 200
 }

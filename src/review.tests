@@ -1,10 +1,36 @@
 // What the words beside the chart tell her about a putt, and about her record.
+import ./chart
 import ./green { Green, Number }
 import ./record { Attempt, Record }
 import ./rolling { Putt }
 import ./shot { Outcome }
 import ./testing/player { Player, review_of }
-import ./testing/screen { Review }
+import ./testing/screen { Review, dotted_cells }
+
+test "the review shows the contours, the miss and the stretch that bent the ball" {
+  var player = Player(4)
+  expect dotted_cells(player.press("wwww")) == 0
+  screen = player.press("\raaaaaaa \r")
+  expect dotted_cells(screen) > 150
+  expect screen.contains("Missed low") and screen.contains("10 in right, and 2 ft 4 in past.")
+  expect screen.contains("You   14 in left, 14 ft") and screen.contains("Best  30 in left, 13 ft")
+  expect screen.contains("Bent most from 6 to 9 ft out") and screen.contains("the ball 9 in right")
+  expect screen.contains("Too little curve, too firm.")
+  expect screen.contains("You set no tee.")
+
+  // The ball is on row 19, so these are the rows from 9 to 6 feet out.
+  rows = player.frame().runs()
+  for row in 1..=chart.rows {
+    is_marked = rows[row].any(run => run.style.reverse and run.text != "⠒⠒")
+    expect is_marked == (10 <= row <= 13)
+  }
+}
+
+test "any putt's review fits on the screen" (number: Number, putt: Putt) {
+  var player = Player(number)
+  screen = player.play(putt)
+  expect player.app.stage is :reviewing(_, _) and not screen.contains("…")
+}
 
 test "the review names what the ball did on this green" (number: Number, putt: Putt) {
   green = Green(number)
@@ -43,6 +69,12 @@ test "the review says where the ball finished" {
 test "the longest words for a short putt fit the window" {
   expect review_of(1, Putt { aim: 64, strength: 42 }).review().finish
     == "15 in right, and 10 ft 10 in short."
+}
+
+test "a miss can be wider than any aim" {
+  var player = Player(1851891174696837309)
+  screen = player.play(Putt { aim: 48, strength: 180 })
+  expect screen.contains("76 in right")
 }
 
 test "a ball that curls back from level with the cup isn't said to be past it" {

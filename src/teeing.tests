@@ -78,6 +78,11 @@ test "a tee changes no roll, outcome or mark" (number: Number, putt: Putt, steps
   expect teed.app.stage == plain.app.stage and teed.screen().marks() == plain.screen().marks()
 }
 
+test "the review says so if she teed that stretch" {
+  var player = Player(4)
+  expect player.press("wwwwwwwtwww\raaaaaaa \r").contains("Your tee was on it.")
+}
+
 test "she can tee with no steps left" {
   var player = Player(7)
   expect player.press("w".repeat(13) + "s".repeat(7) + "t").contains(" 0 steps left")

@@ -138,3 +138,6 @@ pub fn Screen.dots(self, style: tui.Style) -> List<Vector> {
 
   dots
 }
+
+// Counts the Braille characters in a screen's text.
+pub fn dotted_cells(text: Str) -> Int { text.char_list().count(char => char is '⠁'..='⣿') }
