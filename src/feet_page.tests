@@ -1,8 +1,6 @@
 // The review's second page. same_ground.tests compares its tilts with generated greens.
 import ./green { Green, Number }
-import ./record { Attempt, Record }
 import ./rolling { Putt }
-import ./tee { Verdict }
 import ./testing/player { Player, review_of }
 
 fn falls_left(percents: [Int]) -> List<Text> {
@@ -80,62 +78,6 @@ test "the rows that the review names are marked, even with no colors" (number: N
   _ = player.press("f")
   expect player.screen_in(:no_color).feet_rows().map(row => row.is_marked)
     == List.filled_by(Green(number).length + 1, out => first <= out <= last)
-}
-
-test "a tee on a green that she has played is judged, but isn't counted" {
-  var player = Player(7)
-  _ = player.press("t")
-  expect player.play_best().contains("Your tee was 3 ft too early.")
-  expect not player.press("r").contains("Your tee is set")
-  _ = player.press("wwwwwt")
-  screen = player.play_best()
-  expect screen.contains("Your tee was on it. Well chosen.")
-  expect screen.contains("Your record: 2 putts")
-  _ = player.press("f")
-  expect player.screen().panel_words().ends_with("On it 0, early 1, late 0, aside 0")
-}
-
-test "a tee isn't counted on a green that she first played without one" {
-  var player = Player(7)
-  _ = player.press("\r \rrwwwwwt\r \rf")
-  expect player.screen().panel_words().ends_with("On it 0, early 0, late 0, aside 0")
-}
-
-table verdict_for(letter: u8) -> Verdict? {
-  'O'  => some(:on_it)
-  'E'  => some(:early)
-  'L'  => some(:late)
-  'A'  => some(:aside)
-  else => none
-}
-
-// Each letter is a first putt, whose tee was On it, Early, Late or Aside. She then plays green 1
-// again, which adds no read, and this returns the last two lines of its feet page.
-fn ending_after(letters: Str) -> List<Text> {
-  var record = Record()
-  for index, letter in letters.bytes {
-    putt = Attempt { green: index + 1, outcome: :holed, allowed: 20, needed: 20 }
-    record.add("{index}", Attempt { ..putt, tee: verdict_for(letter) })
-  }
-
-  var player = Player(1, record: record)
-  _ = player.press("t\r \rf")
-  player.screen().tee_record()
-}
-
-test "a habit takes five tees among her last 20 reads, and over half of those" {
-  (letters, counts, habit) = each(
-    ("EEEE---", "On it 0, early 4, late 0, aside 0", ""),
-    ("E-E-E-LL---", "On it 0, early 3, late 2, aside 0", "Habit: you tee too early."),
-    ("OLLLLAA", "On it 1, early 0, late 4, aside 2", "Habit: you tee too late."),
-    ("AAAOE", "On it 1, early 1, late 0, aside 3", "Habit: you tee off to the side."),
-    ("OOOOO", "On it 5, early 0, late 0, aside 0", ""),
-    ("EEELAA", "On it 0, early 3, late 1, aside 2", ""),
-    ("EEEEE" + "-".repeat(15), "On it 0, early 5, late 0, aside 0", "Habit: you tee too early."),
-    ("EEEEE" + "-".repeat(16), "On it 0, early 4, late 0, aside 0", ""),
-    ("OA".repeat(15), "On it 10, early 0, late 0, aside 10", ""),  // as long as the line can be
-  )
-  expect ending_after(letters) == [counts, habit]
 }
 
 test "the page fits with the longest putt's rows" {

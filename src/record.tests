@@ -1,5 +1,6 @@
 import ./testing/keys { escape }
-import ./testing/player { Player }
+import ./testing/player { Player, panel_for }
+import ./testing/samples { record_of_reads }
 
 fn attempt(green: Number, outcome: Outcome) -> Attempt {
   Attempt { green, outcome, allowed: 10, needed: 20 }
@@ -66,4 +67,23 @@ test "no two strikes share an id, even for the same putt in different windows" {
   }
 
   expect ids.size == 200
+}
+
+test "the record shows each count under its own name, and a mark for each read" {
+  record = record_of_reads([
+    (:short, 20),
+    (:missed_low, 10),
+    (:holed, 10),
+    (:missed_high, 30),
+    (:missed_low, 10),
+    (:short, 10),
+    (:missed_high, 30),
+    (:missed_low, 10),
+    (:short, 20),
+    (:missed_low, 20),
+  ])
+  expect panel_for(record).ends_with(
+    "Your record: 10 putts Holed 1 Missed high 2 Short 3 Missed low 4 ●▼●▲▼▼▲▼●● "
+      + "No habit: too little curve (▼) on 4 of 10, too much (▲) on 2."
+  )
 }

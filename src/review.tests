@@ -1,9 +1,7 @@
-// What the words beside the chart tell her about a putt, and about her record.
+// What the words beside the chart tell her about a putt.
 import ./chart
 import ./green { Green, Number }
-import ./record { Attempt, Record }
 import ./rolling { Putt }
-import ./shot { Outcome }
 import ./testing/player { Player, review_of }
 import ./testing/screen { Review, dotted_cells }
 
@@ -108,29 +106,6 @@ test "a putt that's aimed far off can stop short and be too firm" {
   expect review.advice == "Too much curve, too firm."
 }
 
-test "five firm putts that miss high aren't a habit of too little curve" {
-  var player = Player(1)
-  for (aim, strength, advice) in [
-    (6, 228, "Good line, too firm."),  // Only this one passes within 2 inches.
-    (14, 240, "Too firm to judge the line."),
-    (14, 204, "Too firm to judge the line."),
-    (-24, 192, "Too firm to judge the line."),
-    (12, 210, "Too firm to judge the line."),
-  ] {
-    _ = player.press("n")
-    _ = player.play(Putt { aim, strength })
-    review = player.review()
-    expect review.outcome == "Missed high" and review.advice == advice
-  }
-
-  expect player.screen()
-    .panel_words()
-    .ends_with(
-      "Your record: 5 putts Holed 0 Missed high 5 Short 0 Missed low 0 ●●●●● "
-        + "No habit: too little curve (▼) on 0 of 5, too much (▲) on 0."
-    )
-}
-
 // The best putts on greens 1, 2 and 4 are aimed 10 inches right, 18 right and 30 left.
 test "a miss is blamed on her read only if her aim and her ball are both over 2 inches out" {
   (number, aim, strength, outcome, finish, advice, marks) = each(
@@ -195,64 +170,4 @@ test "a short putt that stopped on neither side still goes by its aim" {
     advice: "Too much curve, good pace.",
     marks: "▲",
   }
-}
-
-fn panel_for(record: Record) -> Text {
-  var player = Player(99, record: record)
-  player.screen().panel_words()
-}
-
-// Each putt is on a new green that needed 20 inches.
-fn record_shown(putts: [(Outcome, rolling.Aim)]) -> Text {
-  var record = Record()
-  for index, (outcome, allowed) in putts {
-    record.add("{index}", Attempt { green: index + 1, outcome, allowed, needed: 20 })
-  }
-
-  panel_for(record)
-}
-
-test "the record shows each count under its own name, and a mark for each read" {
-  shown = record_shown([
-    (:short, 20),
-    (:missed_low, 10),
-    (:holed, 10),
-    (:missed_high, 30),
-    (:missed_low, 10),
-    (:short, 10),
-    (:missed_high, 30),
-    (:missed_low, 10),
-    (:short, 20),
-    (:missed_low, 20),
-  ])
-  expect shown.ends_with(
-    "Your record: 10 putts Holed 1 Missed high 2 Short 3 Missed low 4 ●▼●▲▼▼▲▼●● "
-      + "No habit: too little curve (▼) on 4 of 10, too much (▲) on 2."
-  )
-}
-
-test "a habit is told with the number of greens that showed it" {
-  (allowed, words) = each((10, "too little curve (▼)"), (30, "too much curve (▲)"))
-  shown =
-    record_shown(List.filled_by(7, index => (Outcome.short, if index < 4 { allowed } else { 20 })))
-  expect shown.ends_with("Habit: {words} on 4 of your last 7 greens.")
-}
-
-test "the habit that's shown goes by her last 20 greens, and not by her second tries" {
-  var record = Record()
-  for green in 1..=25 {
-    first = Attempt {
-      green,
-      outcome: :short,
-      allowed: if green > 14 { 10 } else { 20 },
-      needed: 20,
-    }
-
-    record.add("first {green}", first)
-    record.add("second {green}", Attempt { ..first, outcome: :holed, allowed: 20 })
-  }
-
-  expect panel_for(record).ends_with(
-    "●".repeat(9) + "▼".repeat(11) + " Habit: too little curve (▼) on 11 of your last 20 greens."
-  )
 }

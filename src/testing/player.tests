@@ -55,3 +55,6 @@ pub fn Player.screen_in(edit self, palette: ColorSupport) -> Screen {
   _ = terminal.push(display.draw(@frame()).bytes)
   Screen.of(terminal.frame(0))
 }
+
+// Returns the words beside the chart when she starts with this record.
+pub fn panel_for(record: Record) -> Text { Player(99, record: record).screen().panel_words() }
