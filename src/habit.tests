@@ -38,27 +38,6 @@ test "trying a green again, once she has seen it, doesn't hide a habit" {
   expect habit_in(latest_reads(record)) == :under_reads
 }
 
-test "a short putt from an older record is judged by its aim" {
-  short = Attempt { green: 1, outcome: :short, allowed: 0, needed: 20 }
-  expect reading(Attempt { ..short, allowed: each(-20, 16) }) == :too_little
-  expect reading(Attempt { ..short, allowed: each(18, 22) }) == :about_right
-  expect reading(Attempt { ..short, allowed: 24 }) == :too_much
-}
-
-test "a short putt isn't blamed if it stopped an inch or more to the other side" {
-  (allowed, way, blame) = each((16, -1, Reading.too_little), (24, 1, Reading.too_much))
-  short = Attempt { green: 1, outcome: :short, allowed, needed: 20 }
-  expect reading(Attempt { ..short, stopped: way * each(0, 1, 120) }) == blame
-  expect reading(Attempt { ..short, stopped: way * each(-1, -120) }) == :about_right
-}
-
-test "a miss has to pass 3 inches wide to be blamed on her read, and an older one did" {
-  (letter, blame) = each(('L', Reading.too_little), ('M', Reading.too_much))
-  miss = putt_of(1, u8(letter))
-  expect reading(Attempt { ..miss, wide: each(0, 2) }) == :about_right
-  expect reading(Attempt { ..miss, wide: each(some(3), none) }) == blame
-}
-
 test "a golfer is told her habit" {
   (percent, verdict, advice) = each(
     (25, "Habit: too little curve (▼) on 6", "Too little curve, good pace."),

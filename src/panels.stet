@@ -203,7 +203,7 @@ pub fn record(record: Record) {
   ui.text(habit_words(reads))
 }
 
-table reading_mark(reading: Reading) -> Run {
+pub table reading_mark(reading: Reading) -> Run {
   :too_little  => Run { text: "▼", style: Style { color: :red } }
   :about_right => Run { text: "●", style: Style { color: :green } }
   :too_much    => Run { text: "▲", style: Style { color: :yellow } }
@@ -221,7 +221,7 @@ fn habit_words(reads: [Attempt]) -> Text {
 }
 
 // The curve is judged as it is in her record, and the pace is compared with the best putt's.
-fn advice(green: Green, shot: Shot) -> Text {
+pub fn advice(green: Green, shot: Shot) -> Text {
   claim before habit.reading(judged) { judged == Attempt.new(green, shot) }
 
   // The words never send her farther to the side where the ball ended.
@@ -276,7 +276,7 @@ fn legend(sample: Str, style: Style, meaning: Str) {
   )
 }
 
-fn finish_words(green: Green, shot: Shot) -> Text {
+pub fn finish_words(green: Green, shot: Shot) -> Text {
   if shot.outcome is :holed { return "It's in the cup!" }
   rest = rolling.resting_place(shot.path)
   is_in_rough = not ground.is_on_green(rest)

@@ -1,9 +1,12 @@
-// What the words beside the chart tell her about a putt.
+// What the review shows, and what it says of where the ball went. judging.tests has its advice.
 import ./chart
 import ./green { Green, Number }
-import ./rolling { Putt }
+import ./ground
+import ./panels { finish_words }
+import ./rolling { Aim, Putt }
+import ./shot { Shot }
 import ./testing/player { Player, review_of }
-import ./testing/screen { Review, dotted_cells }
+import ./testing/screen { Review, dotted_cells, inches_right }
 
 test "the review shows the contours, the miss and the stretch that bent the ball" {
   var player = Player(4)
@@ -85,59 +88,6 @@ test "a ball that the rough catches before it's level with the cup is said to be
   expect review.outcome == "Short" and review.finish == "It ran wide, into the rough."
 }
 
-// Green 4's best putt is 30 inches left, with a strength of 156.
-test "the advice compares her curve and her pace with the best putt's" {
-  (aim, strength, advice) = each(
-    (-20, 162, "Too little curve, good pace."),
-    (-20, 168, "Too little curve, too firm."),
-    (-40, 150, "Too much curve, good pace."),
-    (-40, 144, "Too much curve, too soft."),
-    (-28, 120, "Good line, too soft."),
-    (-32, 240, "Good line, too firm."),
-    (-32, 162, "Very nearly."),
-    (-30, 156, "Well read."),
-  )
-  expect review_of(4, Putt { aim, strength }).review().advice == advice
-}
-
-test "a putt that's aimed far off can stop short and be too firm" {
-  review = review_of(109, Putt { aim: 72, strength: 108 }).review()
-  expect review.finish == "59 in right, and 1 ft 7 in short."
-  expect review.advice == "Too much curve, too firm."
-}
-
-// The best putts on greens 1, 2 and 4 are aimed 10 inches right, 18 right and 30 left.
-test "a miss is blamed on her read only if her aim and her ball are both over 2 inches out" {
-  (number, aim, strength, outcome, finish, advice, marks) = each(
-    (2, 14, 198, "Missed low", "2 in left, and 1 ft 7 in past.", "Very nearly.", "●"),
-    (1, 6, 168, "Missed low", "3 in left, and 11 in past.", "Too little curve, good pace.", "▼"),
-    (
-      4,
-      -34,
-      156,
-      "Missed high",
-      "4 in left, and 1 ft 1 in past.",
-      "Too much curve, good pace.",
-      "▲",
-    ),
-    (2, 18, 228, "Missed high", "6 in right, and 3 ft 7 in past.", "Good line, too firm.", "●"),
-  )
-  var player = review_of(number, Putt { aim, strength })
-  expect player.review() == Review { outcome, finish, advice, marks }
-}
-
-// The best putts on greens 45 and 240 are 36 inches right at 10 ft, and 22 left at 14 ft 6 in.
-test "a miss has a good line only if her aim or her ball is within 2 inches" {
-  (number, aim, strength, outcome, finish, advice) = each(
-    (45, 20, 342, "Missed high", "11 in right, and into the rough.", "Too firm to judge the line."),
-    (45, 34, 342, "Missed high", "24 in right, and into the rough.", "Good line, too firm."),
-    (45, 6, 330, "Missed low", "2 in left, and into the rough.", "Good line, too firm."),
-    (240, -26, 162, "Missed low", "5 in right, and 1 in past.", "Too soft to judge the line."),
-  )
-  var player = review_of(number, Putt { aim, strength })
-  expect player.review() == Review { outcome, finish, advice, marks: "●" }
-}
-
 test "a short putt says how wide it stopped, unless that rounds to nothing" {
   var player = review_of(31, Putt { aim: 12, strength: 102 })
   expect player.review() == Review {
@@ -151,23 +101,37 @@ test "a short putt says how wide it stopped, unless that rounds to nothing" {
   expect review.outcome == "Short" and review.finish == "It stopped 1 ft 2 in short."
 }
 
-// The high side of both greens is the right.
-test "a short putt that stopped on the other side from her aim's error doesn't judge her line" {
-  (number, aim, strength, finish) = each(
-    (27, 22, 126, "3 in left, and 1 in short."),
-    (5, 12, 36, "2 in right, and 9 ft 6 in short."),
-  )
-  var player = review_of(number, Putt { aim, strength })
-  expect player.review()
-    == Review { outcome: "Short", finish, advice: "Too soft to judge the line.", marks: "●" }
+// Reads words such as "2 ft 4 in past." as inches beyond the cup.
+fn inches_beyond(words: Str) -> Int {
+  finish = (words.cut_text(", and ").1 else words).words().list()
+  var inches = 0
+  for at in 1..finish.size {
+    number = finish[at - 1].to_int() else continue
+    inches += if finish[at] == "ft" { 12 * number } else { number }
+  }
+
+  if words.ends_with(" short.") { -inches } else { inches }
 }
 
-test "a short putt that stopped on neither side still goes by its aim" {
-  var player = review_of(27, Putt { aim: 26, strength: 126 })
-  expect player.review() == Review {
-    outcome: "Short",
-    finish: "It stopped 3 in short.",
-    advice: "Too much curve, good pace.",
-    marks: "▲",
+// Few greens let a ball curl back, or reach the rough before it's level, as these two do.
+test "the words say where any miss came to rest" (number: Number, any_aim: Aim) {
+  green = Green(each(number, 130, 585))
+  for aim in [any_aim, -72, 72] {
+    for strength in 24..=360 by 6 {
+      shot = Shot(green, Putt { aim, strength })
+      if shot.outcome is :holed { continue }
+      (words, rest) = (finish_words(green, shot), rolling.resting_place(shot.path))
+      expect words.size <= 35  // the columns beside the chart, in a window of 80
+      expect words.ends_with("into the rough.") == not ground.is_on_green(rest)
+      if not ground.is_on_green(rest) { continue }
+
+      (said, beyond) = (F64(inches_beyond(words)), (rest.y - F64(green.length)) * 12.0)
+      expect (said < 0.0) == (beyond < 0.0) and (said - beyond).abs() <= 1.0
+
+      // One that drew level with the cup is as wide as it was then.
+      across =
+        shot.path.first_where(ball => ball.position.y >= F64(green.length))?.position.x else rest.x
+      expect (F64(inches_right(words)) - across * 12.0).abs() <= 0.5
+    }
   }
 }

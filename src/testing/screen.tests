@@ -141,3 +141,12 @@ pub fn Screen.dots(self, style: tui.Style) -> List<Vector> {
 
 // Counts the Braille characters in a screen's text.
 pub fn dotted_cells(text: Str) -> Int { text.char_list().count(char => char is '⠁'..='⣿') }
+
+// Reads words such as "37 in left, and …" as inches right of the cup, which is 0 if they give none.
+pub fn inches_right(words: Str) -> Int {
+  match words.words().list() {
+    [number, "in", "right,", ..] => number.to_int() else panic("no width in {words}")
+    [number, "in", "left,", ..] => -(number.to_int() else panic("no width in {words}"))
+    else => 0
+  }
+}
