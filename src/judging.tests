@@ -62,15 +62,25 @@ test "a miss has a good line only if her aim or her ball is within 2 inches" {
   expect player.review() == Review { outcome, finish, advice, marks: "●" }
 }
 
-// The high side of both greens is the right.
+// The high side is the right on greens 27 and 5, and the left on green 4.
 test "a short putt that stopped on the other side from her aim's error doesn't judge her line" {
   (number, aim, strength, finish) = each(
     (27, 22, 126, "3 in left, and 1 in short."),
     (5, 12, 36, "2 in right, and 9 ft 6 in short."),
+    (4, -38, 144, "1 in right, and 3 in short."),
   )
   var player = review_of(number, Putt { aim, strength })
   expect player.review()
     == Review { outcome: "Short", finish, advice: "Too soft to judge the line.", marks: "●" }
+}
+
+test "a short putt that ran into the rough is judged by its side too" {
+  expect review_of(585, Putt { aim: 70, strength: 228 }).review() == Review {
+    outcome: "Short",
+    finish: "It ran wide, into the rough.",
+    advice: "Too little curve, good pace.",
+    marks: "▼",
+  }
 }
 
 test "a short putt that stopped on neither side still goes by its aim" {

@@ -76,3 +76,25 @@ test "she's told if her putts can't be saved" {
   expect main() == 1 and Stdout.out.contains("Your record isn't saved")
   expect Log.lines.any(line => line.contains("weren't saved")) and saved_greens() == []
 }
+
+test "a green's number has to be a whole number from 1" {
+  (number, message) = each(
+    ("0", "greens: --green must be at least 1 (see --help)"),
+    ("x", "greens: --green has to be an integer (see --help)"),
+  )
+  Env.arguments = ["--green", number]
+  expect main() == 2 and Log.lines == [message] and Fs.files.is_empty()
+}
+
+test "the record is under the first of three folders whose variable isn't empty" {
+  run_as_written()
+  (state, local, expected) = each(
+    ("/state", "/local", "/state/greens/record.json"),
+    ("", "/local", "/local/greens/record.json"),
+    ("", "", file),
+  )
+  Env.vars["XDG_STATE_HOME"] = state
+  Env.vars["LOCALAPPDATA"] = local
+  Stdin.after(1s, "q")
+  expect main() == 0 and Fs.files.keys() == [expected]
+}

@@ -2,8 +2,47 @@
 import server/scenarios { HostProcess, wait }
 import ./main
 import ./rolling { Putt }
+import ./testing/keys { keys_to_play }
 import ./testing/machine {
-  best_on_7, marks_on, open_window, panel_of, play_in, saved_tees, screen_of,
+  best_on_7, marks_on, open_window, panel_of, play_in, saved_record, saved_tees, saved_text,
+  screen_of,
+}
+
+// Expects the file to hold just these putts, in this order, each under an id of its own.
+fn expect_saved(putts: [Str]) {
+  ids = saved_record().attempts.keys()
+  expect ids.size == putts.size
+  entries = List.filled_by(putts.size, at => "\"{ids[at]}\":{putts[at]}")
+  expect saved_text() == `{"attempts":{` + entries.join(",") + "}}\n"
+}
+
+test "each outcome is saved with just the fields that it has" with scenarios {
+  scenarios.run(main.main, autostart: false, () => {
+    window = open_window(4)
+    var lined_up = Putt { aim: 0, strength: 168 }
+    for (stroll, putt) in [
+      ("wwt", Putt { aim: -14, strength: 168 }),
+      ("", Putt { aim: -38, strength: 144 }),
+      ("wwwwwwwt", Putt { aim: -30, strength: 156 }),
+    ] {
+      window.type_text(stroll + keys_to_play(lined_up, putt) + "r")
+      lined_up = putt
+    }
+
+    wait(1s)
+    expect_saved([
+      `{"green":4,"outcome":"missed_low","allowed":14,"needed":30,"wide":10,"tee":"early"}`,
+      `{"green":4,"outcome":"short","allowed":38,"needed":30,"stopped":-1}`,
+      `{"green":4,"outcome":"holed","allowed":30,"needed":30,"tee":"on_it"}`,
+    ])
+  })
+}
+
+test "a short putt that ran into the rough is saved with where it stopped" with scenarios {
+  scenarios.run(main.main, autostart: false, () => {
+    play_in(open_window(585), 585, Putt { aim: 70, strength: 228 })
+    expect_saved([`{"green":585,"outcome":"short","allowed":-70,"needed":20,"stopped":-120}`])
+  })
 }
 
 test "a miss by 2 inches is still a good read in her next sitting" with scenarios {

@@ -61,6 +61,14 @@ test "she's told when the stroll is over" {
   expect screen.contains("0 steps left") and screen.contains("end of your stroll")
 }
 
+test "the green's round corner refuses a step too" {
+  var player = Player(3)
+  expect player.press(down.repeat(2) + left.repeat(8)).contains("12 steps left")
+  words = player.screen().panel_words()
+  expect words.contains("Falls left 1%") and words.contains("Downhill 1%")
+  expect player.press(up.repeat(11)).contains(" 1 step left")
+}
+
 test "going back to the stroll gives her no more steps" {
   var player = Player(1)
   expect player.press("www\rww{escape}").contains("17 steps left")

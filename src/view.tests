@@ -10,6 +10,11 @@ test "a window that's too small says so, and only q works" {
   expect player.session.has_quit()
 }
 
+test "a larger window has the same text in its middle" {
+  usual = Player(3).press("").lines().map(line => (" ".repeat(10) + line).trim_end() + "\n")
+  expect Player(3, (100, 30)).press("").trim_end() == ("\n".repeat(3) + usual.join("")).trim_end()
+}
+
 test "a screen of any size can be drawn" (columns: u8, rows: u8) {
   var player = Player(1, (Int(columns), Int(rows)))
   _ = player.press("w")
