@@ -5,102 +5,17 @@ import ./feet
 import ./green { Green }
 import ./ground { far_edge, whole_inches }
 import ./habit { Reading }
+import ./labels { heading, legend, muted }
+import ./lengths { length_words, putt_words, sideways_words }
 import ./pictures
 import ./record { Attempt, Record }
-import ./rolling { Putt }
+import ./rolling
 import ./shot { Outcome, Shot }
-import ./stroll { Spot, Stroll, Tilt, max_steps }
+import ./stroll { Spot, Stroll }
 import ./tee { Verdict }
 
 // A strength within this many inches of the best one is good pace.
 const pace_tolerance = 6
-
-pub const muted = Style { dim: true }
-
-fn heading(title: Str) { ui.label(title, style: Style { bold: true, color: :green }) }
-
-pub fn walking(stroll: Stroll) {
-  ui.column(() => {
-    heading("Under your feet")
-    for line in soles(stroll.felt) { ui.label(line, style: Style { color: :yellow }) }
-    ui.label(tilt_words(stroll.felt.right, "Falls left", "Falls right", "Level across"))
-    ui.label(tilt_words(stroll.felt.forward, "Uphill", "Downhill", "Level ahead"))
-  })
-
-  ui.column(() => {
-    ui.row(() => {
-      heading("{stroll.steps_left().with_noun("step", "steps")} left")
-      ui.spacer()
-
-      // The chart can't show the tee while she stands on it.
-      if stroll.tee is not none { ui.label("Your tee is set") }
-    })
-
-    ui.label("■".repeat(stroll.steps_left()) + "·".repeat(max_steps - stroll.steps_left()))
-  })
-
-  ui.text(
-    if stroll.steps_left() == 0 {
-      "That's the end of your stroll. "
-        + "Press Enter to aim, or t to tee the spot where the ball will bend most."
-    } else {
-      "The arrow points downhill. "
-        + "Walk the ball's path, and press t to tee the spot where it will bend most."
-    },
-    style: muted,
-  )
-}
-
-// Draws two soles, toes toward the cup, shaded by how much of her weight is on each part.
-fn soles(tilt: Tilt) -> List<Text> {
-  [(4, 1), (4, 1), (3, 0), (3, -1)].map(((width, forward)) => {
-    left = shade(tilt.forward * forward - tilt.right).repeat(width)
-    right = shade(tilt.forward * forward + tilt.right).repeat(width)
-    " ".repeat(7 - width) + left + "   " + right
-  })
-}
-
-fn shade(extra_weight: Int) -> Str {
-  ["·", "░", "░", "▒", "▓", "▓", "█"][extra_weight.clamp(-3, 3) + 3]
-}
-
-fn tilt_words(percent: Int, negative: Str, positive: Str, level: Str) -> Text {
-  if percent == 0 { return level }
-  way = if percent < 0 { negative } else { positive }
-  "{way.pad_end(12)} {percent.abs()}%  {steepness(percent.abs())}"
-}
-
-table steepness(percent: Int) -> Str {
-  1    => "slightly"
-  2    => "clearly"
-  3    => "strongly"
-  else => "steeply"
-}
-
-pub fn aiming(putt: Putt) {
-  ui.column(() => {
-    heading("Aim")
-    ui.label("◀ {sideways_words(putt.aim)} {if putt.aim == 0 { "at" } else { "of" }} the cup ▶")
-  })
-
-  ui.column(() => {
-    heading("Strength")
-    ui.label("▼ {length_words(putt.strength)} on level ground ▲")
-  })
-
-  ui.text(
-    "Aim uphill of the cup, about 8 in for each 1% across a 12 ft putt. "
-      + "Add about 2 ft for each 1% uphill, and take it off downhill.",
-    style: muted,
-  )
-}
-
-pub fn rolling(putt: Putt) {
-  ui.column(() => {
-    heading("Rolling")
-    ui.label(putt_words(putt))
-  })
-}
 
 pub fn reviewing(green: Green, stroll: Stroll, shot: Shot) {
   claim before tee.judge(spot, rolled) { stroll.tee == spot and identical(rolled, shot) }
@@ -267,15 +182,6 @@ pub fn advice(green: Green, shot: Shot) -> Text {
   "{curve}, {pace}."
 }
 
-// The sample is on grass, so that it looks as it does on the chart whatever the terminal's colors.
-fn legend(sample: Str, style: Style, meaning: Str) {
-  background = if style.background is :usual { pictures.grass } else { style.background }
-  ui.styled_text(
-    [Run { text: sample, style: Style { ..style, background } }, Run { text: " {meaning}" }],
-    wraps: false,
-  )
-}
-
 pub fn finish_words(green: Green, shot: Shot) -> Text {
   if shot.outcome is :holed { return "It's in the cup!" }
   rest = rolling.resting_place(shot.path)
@@ -319,21 +225,3 @@ fn tee_words(teed: Spot?, shot: Shot) -> Text {
     :on_it => "Your tee was on it. Well chosen."
   }
 }
-
-fn putt_words(putt: Putt) -> Text { "{sideways_words(putt.aim)}, {length_words(putt.strength)}" }
-
-fn sideways_words(inches: Int) -> Text {
-  if inches == 0 {
-    "straight"
-  } else {
-    "{inches.abs()} in {if inches < 0 { "left" } else { "right" }}"
-  }
-}
-
-fn length_words(inches: Int) -> Text {
-  if inches < 12 { return "{inches} in" }
-  if inches % 12 == 0 { "{inches / 12} ft" } else { "{inches / 12} ft {inches % 12} in" }
-}
-
-expect putt_words(Putt { aim: -14, strength: 150 }) == "14 in left, 12 ft 6 in"
-expect putt_words(Putt { aim: 0, strength: 144 }) == "straight, 12 ft"

@@ -5,10 +5,10 @@ import extra/term_ui as ui
 import extra/tui { Style }
 import ./green { Green, Number }
 import ./ground { Ground, Vector, is_on_green }
-import ./panels
 import ./pictures
 import ./rolling { Ball, Putt }
 import ./stroll { Direction, Stroll, Tilt }
+import ./stroll_panel
 import ./testing/keys { escape, key_for }
 import ./testing/player { Player, review_of }
 import ./testing/screen { Screen, cell_centers, dot_offsets }
@@ -72,7 +72,7 @@ test "the words and the soles show every tilt that a green can have" {
   stroll = Stroll.new(Ground { fall: vec2(F64(tilt.right), F64(tilt.forward)).scale(0.01) })
   var session = ui.Session.new((35, 21))
   panel = session
-    .render((edit provider) => with ui.View = edit provider { panels.walking(stroll) })
+    .render((edit provider) => with ui.View = edit provider { stroll_panel.show(stroll) })
     .text()
   expect_words_say(panel, tilt)
   expect_weight_is_downhill(panel, tilt)

@@ -6,11 +6,14 @@ import ./app { App, Stage }
 import ./chart
 import ./green { Green }
 import ./ground { Ground }
+import ./labels
 import ./panels
 import ./pictures
+import ./putt_panel
 import ./rolling { ticks_per_second }
 import ./shot { Shot }
 import ./stroll { Direction, Stroll }
+import ./stroll_panel
 
 const min_columns = 80
 const min_rows = 24
@@ -52,7 +55,7 @@ fn draw(app: App, warning: Text?) {
   })
 
   ui.label(warning else "", style: Style { color: :red, bold: true })
-  ui.label("{help(app.stage)}   q quit", style: panels.muted)
+  ui.label("{help(app.stage)}   q quit", style: labels.muted)
 }
 
 spec fn may_show(app: App, surveyed: Ground) -> Bool {
@@ -79,8 +82,8 @@ pub proof fn picture_hides_the_ground(one: App, other: App) {
 }
 
 fn panel(app: App) {
-  claim before panels.walking(stroll) { stroll == app.stroll }
-  claim before panels.aiming(putt) { putt == app.putt }
+  claim before stroll_panel.show(stroll) { stroll == app.stroll }
+  claim before putt_panel.aiming(putt) { putt == app.putt }
   claim before panels.record(record) { identical(record, app.record) }
   claim before panels.tee_record(record) { identical(record, app.record) }
   claim before panels.reviewing(green, stroll, shot) { is_under_review(app, green, stroll, shot) }
@@ -88,9 +91,9 @@ fn panel(app: App) {
   claim before panels.feet_rows(green, stroll, shot) { is_under_review(app, green, stroll, shot) }
 
   match app.stage {
-    :walking => panels.walking(app.stroll)
-    :aiming => panels.aiming(app.putt)
-    :rolling(shot, _) => panels.rolling(shot.putt)
+    :walking => stroll_panel.show(app.stroll)
+    :aiming => putt_panel.aiming(app.putt)
+    :rolling(shot, _) => putt_panel.rolling(shot.putt)
     :reviewing(shot, :usual) => panels.reviewing(app.green, app.stroll, shot)
     :reviewing(shot, :feet) => ui.column(() => {
       panels.feet_rows(app.green, app.stroll, shot)
