@@ -2,8 +2,9 @@
 import json
 import ./green { Green, Number }
 import ./habit { Reading, reading }
-import ./panels { finish_words }
 import ./record { Attempt, Record }
+import ./record_panel
+import ./review_panel { finish_words }
 import ./rolling { Aim, Putt }
 import ./shot { Outcome, Shot }
 import ./testing/player { review_of }
@@ -174,11 +175,11 @@ test "any putt's advice and its saved mark agree with what its review shows" (
       played.add("a", Attempt(green, shot))
       saved = json.decode_saved<Record>(json.encode(played)).attempts["a"]
       mark = mark_by_review(green, shot)
-      words = panels.advice(green, shot)
+      words = review_panel.advice(green, shot)
       expect mark_in(words.cut(',').0) == mark
       expect excuse_by_review(green, shot)
         == if words.contains("judge") { some(words[..]) } else { none }
-      expect panels.reading_mark(reading(saved)).text == mark
+      expect record_panel.reading_mark(reading(saved)).text == mark
     }
   }
 }

@@ -4,12 +4,14 @@ import extra/term_ui as ui
 import extra/tui { Key, Style }
 import ./app { App, Stage }
 import ./chart
+import ./feet_page
 import ./green { Green }
 import ./ground { Ground }
 import ./labels
-import ./panels
 import ./pictures
 import ./putt_panel
+import ./record_panel
+import ./review_panel
 import ./rolling { ticks_per_second }
 import ./shot { Shot }
 import ./stroll { Direction, Stroll }
@@ -84,20 +86,22 @@ pub proof fn picture_hides_the_ground(one: App, other: App) {
 fn panel(app: App) {
   claim before stroll_panel.show(stroll) { stroll == app.stroll }
   claim before putt_panel.aiming(putt) { putt == app.putt }
-  claim before panels.record(record) { identical(record, app.record) }
-  claim before panels.tee_record(record) { identical(record, app.record) }
-  claim before panels.reviewing(green, stroll, shot) { is_under_review(app, green, stroll, shot) }
+  claim before record_panel.show(record) { identical(record, app.record) }
+  claim before feet_page.tee_record(record) { identical(record, app.record) }
+  claim before review_panel.show(green, stroll, shot) { is_under_review(app, green, stroll, shot) }
 
-  claim before panels.feet_rows(green, stroll, shot) { is_under_review(app, green, stroll, shot) }
+  claim before feet_page.tilt_rows(green, stroll, shot) {
+    is_under_review(app, green, stroll, shot)
+  }
 
   match app.stage {
     :walking => stroll_panel.show(app.stroll)
     :aiming => putt_panel.aiming(app.putt)
     :rolling(shot, _) => putt_panel.rolling(shot.putt)
-    :reviewing(shot, :usual) => panels.reviewing(app.green, app.stroll, shot)
+    :reviewing(shot, :usual) => review_panel.show(app.green, app.stroll, shot)
     :reviewing(shot, :feet) => ui.column(() => {
-      panels.feet_rows(app.green, app.stroll, shot)
-      panels.tee_record(app.record)
+      feet_page.tilt_rows(app.green, app.stroll, shot)
+      feet_page.tee_record(app.record)
     })
   }
 
@@ -105,7 +109,7 @@ fn panel(app: App) {
   if app.stage is :walking | :aiming | :reviewing(_, :usual) {
     ui.column(height: :fill, () => {
       ui.spacer()
-      panels.record(app.record)
+      record_panel.show(app.record)
     })
   }
 }

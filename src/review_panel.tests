@@ -2,7 +2,6 @@
 import ./chart
 import ./green { Green, Number }
 import ./ground
-import ./panels { finish_words }
 import ./rolling { Aim, Putt }
 import ./shot { Shot }
 import ./testing/player { Player, review_of }

@@ -1,227 +1,0 @@
-// The words beside the chart at each stage of a putt.
-import extra/term_ui as ui
-import extra/tui { Run, Style }
-import ./feet
-import ./green { Green }
-import ./ground { far_edge, whole_inches }
-import ./habit { Reading }
-import ./labels { heading, legend, muted }
-import ./lengths { length_words, putt_words, sideways_words }
-import ./pictures
-import ./record { Attempt, Record }
-import ./rolling
-import ./shot { Outcome, Shot }
-import ./stroll { Spot, Stroll }
-import ./tee { Verdict }
-
-// A strength within this many inches of the best one is good pace.
-const pace_tolerance = 6
-
-pub fn reviewing(green: Green, stroll: Stroll, shot: Shot) {
-  claim before tee.judge(spot, rolled) { stroll.tee == spot and identical(rolled, shot) }
-
-  ui.column(() => {
-    heading(shot.outcome.title)
-    ui.label(finish_words(green, shot))
-  })
-
-  ui.column(() => {
-    legend("⠒⠒", pictures.ball, "You   {putt_words(shot.putt)}")
-    legend("⠒⠒", pictures.best_line, "Best  {putt_words(green.best)}")
-    ui.label(advice(green, shot))
-  })
-
-  ui.column(() => {
-    legend("⠒⠒", pictures.bend, "Bent most {bend_place(shot)}")
-    ui.label(drift_words(shot))
-    ui.label(tee_words(stroll.tee, shot))
-  })
-
-  ui.column(() => {
-    legend("⠒⠒", pictures.contour, "Contours, half an inch apart")
-    ui.label("Light is high. Arrows go downhill.", style: muted)
-  })
-}
-
-// Each row is level with that foot on the chart.
-pub fn feet_rows(green: Green, stroll: Stroll, shot: Shot) {
-  claim before feet.felt(walked_on, walk, _) { identical(walked_on, green) and walk == stroll }
-  claim before feet.met(rolled_on, rolled, _) {
-    identical(rolled_on, green) and identical(rolled, shot)
-  }
-
-  (first, last) = shot.bend_feet()
-  ui.column(height: :fixed(far_edge + 1), () => {
-    heading("Your feet and your ball")
-    legend("*", pictures.bend, "is where the ball bent most")
-    ui.spacer()
-    ui.label("      Out   You felt   Ball met", style: muted)
-    for out in reverse 0..green.length + 1 {
-      felt = side_tilt_words(feet.felt(green, stroll, out))
-      met = side_tilt_words(feet.met(green, shot, out))
-      ui.styled_text(
-        [
-          mark_if(first <= out <= last, "*", pictures.bend),
-          Run { text: " " },
-          mark_if(stroll.tee?.y == out, "T", pictures.tee),
-          Run { text: "{"{out}".pad_start(3)} ft   {felt.pad_end(11)}{met}" },
-        ],
-        wraps: false,
-      )
-    }
-  })
-}
-
-pub fn tee_record(record: Record) {
-  claim before habit.count_tees(counted, _) { counted == habit.latest_reads(record) }
-  claim before habit.tee_habit_in(judged) { judged == habit.latest_reads(record) }
-
-  reads = habit.latest_reads(record)
-  ui.label(
-    "On it {habit.count_tees(reads, :on_it)}, early {habit.count_tees(reads, :early)}, "
-      + "late {habit.count_tees(reads, :late)}, aside {habit.count_tees(reads, :aside)}"
-  )
-  ui.label(tee_habit_words(habit.tee_habit_in(reads)))
-}
-
-table tee_habit_words(error: Verdict?) -> Str {
-  some(:early)         => "Habit: you tee too early."
-  some(:late)          => "Habit: you tee too late."
-  some(:aside)         => "Habit: you tee off to the side."
-  some(:on_it) or none => ""
-}
-
-fn mark_if(is_marked: Bool, mark: Str, style: Style) -> Run {
-  if is_marked { Run { text: mark, style } } else { Run { text: " " } }
-}
-
-fn side_tilt_words(tilt: Int?) -> Text {
-  percent = tilt else return "-"
-  if percent == 0 { return "level" }
-  "{if percent < 0 { "left" } else { "right" }} {percent.abs()}%"
-}
-
-pub fn record(record: Record) {
-  claim before habit.habit_in(judged) { judged == habit.latest_reads(record) }
-
-  heading("Your record: {record.attempts.size.with_noun("putt", "putts")}")
-  for pair in [[Outcome.holed, :missed_high], [Outcome.short, :missed_low]] {
-    ui.row(
-      () => for outcome in pair {
-        ui.label("{outcome.title} {record.count(outcome)}", width: :fill)
-      }
-    )
-  }
-
-  reads = habit.latest_reads(record)
-  ui.styled_text(reads.map(attempt => reading_mark(habit.reading(attempt))))
-  ui.text(habit_words(reads))
-}
-
-pub table reading_mark(reading: Reading) -> Run {
-  :too_little  => Run { text: "▼", style: Style { color: :red } }
-  :about_right => Run { text: "●", style: Style { color: :green } }
-  :too_much    => Run { text: "▲", style: Style { color: :yellow } }
-}
-
-fn habit_words(reads: [Attempt]) -> Text {
-  (little, much) = (habit.count_of(reads, :too_little), habit.count_of(reads, :too_much))
-  match habit.habit_in(reads) {
-    :too_early => "Any habit will show once you've played {habit.min_reads} greens."
-    :under_reads => "Habit: too little curve (▼) on {little} of your last {reads.size} greens."
-    :over_reads => "Habit: too much curve (▲) on {much} of your last {reads.size} greens."
-    :balanced =>
-      "No habit: too little curve (▼) on {little} of {reads.size}, too much (▲) on {much}."
-  }
-}
-
-// The curve is judged as it is in her record, and the pace is compared with the best putt's.
-pub fn advice(green: Green, shot: Shot) -> Text {
-  claim before habit.reading(judged) { judged == Attempt.new(green, shot) }
-
-  // The words never send her farther to the side where the ball ended.
-  claim if shot.ended_high(green) { not result.starts_with("Too little curve") }
-  claim if shot.ended_low(green) { not result.starts_with("Too much curve") }
-
-  // A putt that doesn't drop is praised only if her aim or her ball was within 2 inches.
-  spec was_close = (shot.putt.aim - green.best.aim).abs() <= 2
-    or (shot.passed_at is some(right) and right.abs() <= 2)
-  claim if result.starts_with("Good line") or result == "Very nearly." { was_close }
-
-  // If neither was, and it isn't blamed on her read, she's told that its pace hid her line.
-  claim if shot.outcome is not :holed
-      and not was_close
-      and habit.reading(Attempt.new(green, shot)) is :about_right {
-    if shot.outcome is not :short and shot.putt.strength > green.best.strength {
-      result == "Too firm to judge the line."
-    } else {
-      result == "Too soft to judge the line."
-    }
-  }
-
-  if shot.outcome is :holed { return "Well read." }
-  attempt = Attempt.new(green, shot)
-  reading = habit.reading(attempt)
-  extra = shot.putt.strength - green.best.strength
-
-  // Her aim erred one way and her ball the other, so its pace hid how good her read was.
-  if reading is :about_right and not habit.has_good_line(attempt) {
-    is_too_firm = extra > 0 and shot.outcome is not :short
-    return if is_too_firm { "Too firm to judge the line." } else { "Too soft to judge the line." }
-  }
-
-  is_good_pace = extra.abs() <= pace_tolerance
-  if reading is :about_right and is_good_pace { return "Very nearly." }
-  curve = match reading {
-    :too_little => "Too little curve"
-    :about_right => "Good line"
-    :too_much => "Too much curve"
-  }
-
-  pace = if is_good_pace { "good pace" } else if extra > 0 { "too firm" } else { "too soft" }
-  "{curve}, {pace}."
-}
-
-pub fn finish_words(green: Green, shot: Shot) -> Text {
-  if shot.outcome is :holed { return "It's in the cup!" }
-  rest = rolling.resting_place(shot.path)
-  is_in_rough = not ground.is_on_green(rest)
-  beyond = beyond_words(rest.y - F64(green.length))
-  wide = shot.passed_at else {
-    if is_in_rough { return "It ran wide, into the rough." }
-    aside = whole_inches(rest.x)
-    if aside == 0 { return "It stopped {beyond}." }
-    return "{sideways_words(aside)}, and {beyond}."
-  }
-
-  passing = if wide == 0 { "Over the cup" } else { sideways_words(wide) }
-  if is_in_rough { return "{passing}, and into the rough." }
-  "{passing}, and {beyond}."
-}
-
-// A ball that got level with the cup can still curl back and finish short of it.
-fn beyond_words(feet: F64) -> Text {
-  "{length_words(max(whole_inches(feet.abs()), 1))} {if feet < 0.0 { "short" } else { "past" }}"
-}
-
-fn bend_place(shot: Shot) -> Text {
-  (first, last) = shot.bend_feet()
-  "from {first} to {last} ft out"
-}
-
-fn drift_words(shot: Shot) -> Text {
-  drift = whole_inches(shot.bend.drift)
-  effect = if drift == 0 { "under an inch" } else { sideways_words(drift) }
-  "That took the ball {effect}."
-}
-
-fn tee_words(teed: Spot?, shot: Shot) -> Text {
-  spot = teed else return "You set no tee."
-  (first, last) = shot.bend_feet()
-  match tee.judge(spot, shot) {
-    :early => "Your tee was {first - spot.y} ft too early."
-    :late => "Your tee was {spot.y - last} ft too late."
-    :aside => "Your tee was off to the side."
-    :on_it => "Your tee was on it. Well chosen."
-  }
-}

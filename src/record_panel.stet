@@ -1,0 +1,41 @@
+// Her record's counts, a mark for each of her latest reads, and any habit of curve.
+import extra/term_ui as ui
+import extra/tui { Run, Style }
+import ./habit { Reading }
+import ./labels { heading }
+import ./record { Attempt, Record }
+import ./shot { Outcome }
+
+pub fn show(record: Record) {
+  claim before habit.habit_in(judged) { judged == habit.latest_reads(record) }
+
+  heading("Your record: {record.attempts.size.with_noun("putt", "putts")}")
+  for pair in [[Outcome.holed, :missed_high], [Outcome.short, :missed_low]] {
+    ui.row(
+      () => for outcome in pair {
+        ui.label("{outcome.title} {record.count(outcome)}", width: :fill)
+      }
+    )
+  }
+
+  reads = habit.latest_reads(record)
+  ui.styled_text(reads.map(attempt => reading_mark(habit.reading(attempt))))
+  ui.text(habit_words(reads))
+}
+
+pub table reading_mark(reading: Reading) -> Run {
+  :too_little  => Run { text: "▼", style: Style { color: :red } }
+  :about_right => Run { text: "●", style: Style { color: :green } }
+  :too_much    => Run { text: "▲", style: Style { color: :yellow } }
+}
+
+fn habit_words(reads: [Attempt]) -> Text {
+  (little, much) = (habit.count_of(reads, :too_little), habit.count_of(reads, :too_much))
+  match habit.habit_in(reads) {
+    :too_early => "Any habit will show once you've played {habit.min_reads} greens."
+    :under_reads => "Habit: too little curve (▼) on {little} of your last {reads.size} greens."
+    :over_reads => "Habit: too much curve (▲) on {much} of your last {reads.size} greens."
+    :balanced =>
+      "No habit: too little curve (▼) on {little} of {reads.size}, too much (▲) on {much}."
+  }
+}
