@@ -70,6 +70,11 @@ pub fn Green.high_side(self) -> Side {
   if @best.aim < 0 { :left } else { :right }
 }
 
+// The sign of that side, for claims. It asks the ground at the cup, and not the best putt.
+pub spec fn Green.uphill_sign(self) -> Int {
+  if @ground.fall_at(cup_at(@length)).x > 0.0 { -1 } else { 1 }
+}
+
 // Returns the inches by which a putt is aimed toward the high side.
 pub fn Green.allowance(self, putt: Putt) -> Aim {
   claim result == if @high_side() is :right { putt.aim } else { -putt.aim }

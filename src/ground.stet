@@ -11,6 +11,9 @@ pub type Vector = Vec2<F64>
 pub const inches_per_foot = 12.0
 
 pub fn whole_inches(feet: F64) -> Int {
+  // Rounding never takes a ball to the other side of the cup.
+  claim if feet > 0.0 { result >= 0 } else if feet < 0.0 { result <= 0 } else { result == 0 }
+
   (feet * inches_per_foot).round().to_int() else panic("the ball stays near the green")
 }
 

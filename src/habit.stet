@@ -37,32 +37,24 @@ pub fn reading(attempt: Attempt) -> Reading {
 
   if has_good_line(attempt) { return :about_right }
   error = attempt.allowed - attempt.needed
-
-  // A short putt from an older record stopped on neither side, so it keeps the mark that it had.
-  stopped = attempt.stopped else 0
-  match attempt.outcome {
-    :short if error < 0 and stopped <= 0 => :too_little
-    :short if error > 0 and stopped >= 0 => :too_much
-    :missed_low if error < 0 => :too_little
-    :missed_high if error > 0 => :too_much
-    else => :about_right
+  if attempt.outcome is :holed or attempt.inches_high().sign() == -error.sign() {
+    return :about_right
   }
+
+  if error < 0 { :too_little } else { :too_much }
 }
 
-// Returns whether her aim was near the best one, or her miss passed near the cup. A miss from an
-// older record, which has no width, is taken to have been wide.
+// Returns whether her aim was near the best one, or her miss passed near the cup.
 pub fn has_good_line(attempt: Attempt) -> Bool {
   if (attempt.allowed - attempt.needed).abs() <= tolerance { return true }
-  attempt.outcome is :missed_high | :missed_low
-    and attempt.wide is some(inches)
-    and inches <= tolerance
+  attempt.outcome is :missed_high | :missed_low and attempt.inches_high().abs() <= tolerance
 }
 
 // However a putt fails to drop, its mark never sends her farther to the side where it ended.
 pub proof fn no_mark_sends_her_the_wrong_way(green: Green, shot: Shot, teed: Spot?) {
   claim if Attempt.new(green, shot, teed) returns attempt {
-    not (shot.ended_low(green) and reading(attempt) is :too_much)
-      and not (shot.ended_high(green) and reading(attempt) is :too_little)
+    not (shot.ended_low() and reading(attempt) is :too_much)
+      and not (shot.ended_high() and reading(attempt) is :too_little)
   }
 }
 

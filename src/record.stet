@@ -1,16 +1,16 @@
 // The golfer's record: every putt that she has struck.
 import json { Json }
 import ./green { Green, Number }
-import ./ground { whole_inches }
-import ./rolling { Aim }
+import ./rolling { Aim, Putt }
 import ./shot { Outcome, Shot }
 import ./stroll { Spot }
 import ./tee { Verdict }
 
 // `allowed` is how many inches she aimed toward the high side, and `needed` is the same for the
-// green's best putt. `wide` is how many whole inches from the cup a high or low miss passed, and
-// `stopped` is how many toward the high side a short putt came to rest. Older records don't say
-// either. `tee` is the verdict on her tee, if she set one.
+// green's best putt. `tee` is the verdict on her tee, if she set one.
+//
+// `wide` and `stopped` are how the file keeps a Shot's `inches_high`: without its sign for a miss,
+// and with it for a short putt. Older records have neither, so read them by `inches_high()`.
 pub data Attempt {
   green: Number,
   outcome: Outcome,
@@ -25,22 +25,40 @@ pub fn Attempt.new(green: Green, shot: Shot, teed: Spot? = none) -> Attempt {
   claim result.green == green.number and result.outcome == shot.outcome
 
   // Curve is counted toward the side of the cup that's uphill.
-  spec uphill = if green.ground.fall_at(rolling.cup_at(green.length)).x > 0.0 { -1 } else { 1 }
-  claim result.allowed == shot.putt.aim * uphill and result.needed == green.best.aim * uphill
-  claim result.wide == if shot.passed_at is some(right) { some(right.abs()) } else { none }
-  claim result.stopped
-    == if shot.outcome is :short { some(shot.inches_uphill_at_rest(green)) } else { none }
+  claim result.allowed == shot.putt.aim * green.uphill_sign()
+  claim result.needed == green.best.aim * green.uphill_sign()
+
+  spec is_miss = shot.outcome is :missed_high | :missed_low
+  claim result.wide == if is_miss { some(shot.inches_high.abs()) } else { none }
+  claim result.stopped == if shot.outcome is :short { some(shot.inches_high) } else { none }
   claim result.tee == if teed is some(spot) { some(tee.judge(spot, shot)) } else { none }
 
-  at_rest = whole_inches(rolling.resting_place(shot.path).x) * green.high_side().sign
   Attempt {
     green: green.number,
     outcome: shot.outcome,
     allowed: green.allowance(shot.putt),
     needed: green.allowance(green.best),
-    wide: shot.passed_at.map(right => right.abs()),
+    wide: if shot.outcome is :missed_high | :missed_low { shot.inches_high.abs() } else { none },
     tee: teed.map(spot => tee.judge(spot, shot)),
-    stopped: if shot.outcome is :short { at_rest } else { none },
+    stopped: if shot.outcome is :short { shot.inches_high } else { none },
+  }
+}
+
+// Returns where the ball ended, as its Shot had it. A putt from an older record has to keep the
+// mark that it had, so such a miss is as wide as can be, and such a short putt is on neither side.
+pub fn Attempt.inches_high(self) -> Int {
+  width = @wide else Int.max_value()
+  match @outcome {
+    :holed => 0
+    :missed_high => width
+    :missed_low => -width
+    :short => @stopped else 0
+  }
+}
+
+pub proof fn the_record_keeps_where_it_ended(green: Green, putt: Putt, teed: Spot?) {
+  claim if Shot.new(green, putt) returns shot {
+    if Attempt.new(green, shot, teed) returns attempt { attempt.inches_high() == shot.inches_high }
   }
 }
 

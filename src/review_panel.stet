@@ -46,16 +46,14 @@ pub fn finish_words(green: Green, shot: Shot) -> Text {
   rest = rolling.resting_place(shot.path)
   is_in_rough = not ground.is_on_green(rest)
   beyond = beyond_words(rest.y - F64(green.length))
-  wide = shot.passed_at else {
+  right = shot.inches_high * green.high_side().sign
+  if shot.outcome is :short {
     if is_in_rough { return "It ran wide, into the rough." }
-    aside = whole_inches(rest.x)
-    if aside == 0 { return "It stopped {beyond}." }
-    return "{sideways_words(aside)}, and {beyond}."
+    if right == 0 { return "It stopped {beyond}." }
   }
 
-  passing = if wide == 0 { "Over the cup" } else { sideways_words(wide) }
-  if is_in_rough { return "{passing}, and into the rough." }
-  "{passing}, and {beyond}."
+  side = if right == 0 { "Over the cup" } else { sideways_words(right) }
+  if is_in_rough { "{side}, and into the rough." } else { "{side}, and {beyond}." }
 }
 
 // A ball that got level with the cup can still curl back and finish short of it.
@@ -68,12 +66,12 @@ pub fn advice(green: Green, shot: Shot) -> Text {
   claim before habit.reading(judged) { judged == Attempt.new(green, shot) }
 
   // The words never send her farther to the side where the ball ended.
-  claim if shot.ended_high(green) { not result.starts_with("Too little curve") }
-  claim if shot.ended_low(green) { not result.starts_with("Too much curve") }
+  claim if shot.ended_high() { not result.starts_with("Too little curve") }
+  claim if shot.ended_low() { not result.starts_with("Too much curve") }
 
   // A putt that doesn't drop is praised only if her aim or her ball was within 2 inches.
   spec was_close = (shot.putt.aim - green.best.aim).abs() <= 2
-    or (shot.passed_at is some(right) and right.abs() <= 2)
+    or (shot.outcome is :missed_high | :missed_low and shot.inches_high.abs() <= 2)
   claim if result.starts_with("Good line") or result == "Very nearly." { was_close }
 
   // If neither was, and it isn't blamed on her read, she's told that its pace hid her line.

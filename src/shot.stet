@@ -14,9 +14,10 @@ pub table Outcome | title: Str {
 const stretch_length = 3.0
 const reach_of_feet = 1.0
 
-// `passed_at` is how many whole inches right of the cup a high or low miss first drew level with
-// it. `bend` is the stretch of the path that bent the ball most.
-pub data Shot { putt: Putt, path: Path, outcome: Outcome, passed_at: Int?, bend: Stretch }
+// `inches_high` is where the ball ended, in whole inches from the cup toward its high side, so it's
+// negative on the low side. A miss ends where it first draws level with the cup, a short putt where
+// it stops, and a holed one at 0. `bend` is the stretch of the path that bent the ball most.
+pub data Shot { putt: Putt, path: Path, outcome: Outcome, inches_high: Int, bend: Stretch }
 
 // A stretch of a path, by its first and last ticks. `drift` is how many feet to the right its turn
 // had moved the ball by the time that it reached the cup, or stopped short.
@@ -33,10 +34,17 @@ pub fn Shot.new(green: Green, putt: Putt) -> Shot uses nothing {
   claim if result.outcome is :missed_high | :missed_low {
     result.path.first_where(ball => is_level(green, ball)) is some(passing)
       and (result.outcome is :missed_low) == is_below_cup(green, passing)
-      and result.passed_at == whole_inches(passing.position.x)
+      and result.inches_high == whole_inches(passing.position.x) * green.uphill_sign()
   }
 
-  claim if result.outcome is :holed | :short { result.passed_at is none }
+  spec at_rest = result.path[result.path.size - 1]
+  claim if result.outcome is :short {
+    result.inches_high == whole_inches(at_rest.position.x) * green.uphill_sign()
+  }
+
+  claim if result.outcome is :holed { result.inches_high == 0 }
+  claim if result.outcome is :missed_high { result.inches_high >= 0 }
+  claim if result.outcome is :missed_low { result.inches_high <= 0 }
 
   rolled = rolling.roll(green.ground, green.length, putt)
 
@@ -44,12 +52,9 @@ pub fn Shot.new(green: Green, putt: Putt) -> Shot uses nothing {
   end = tick_at_cup(rolled.path, green.length) else rolled.path.size - 1
   bend = greatest_bend(rolled.path[..end + 1])
   outcome = outcome_of(green, rolled)
-  passed_at = match outcome {
-    :missed_high | :missed_low => some(whole_inches(rolled.path[end].position.x))
-    :holed | :short => none
-  }
-
-  Shot { putt, path: rolled.path, outcome, passed_at, bend }
+  inches_right = if outcome is :holed { 0 } else { whole_inches(rolled.path[end].position.x) }
+  inches_high = inches_right * green.high_side().sign
+  Shot { putt, path: rolled.path, outcome, inches_high, bend }
 }
 
 spec fn is_level(green: Green, ball: Ball) -> Bool { ball.position.y >= F64(green.length) }
@@ -61,17 +66,12 @@ spec fn is_below_cup(green: Green, ball: Ball) -> Bool {
 }
 
 // Whether the ball missed on the cup's downhill side, or stopped short there by an inch or more.
-pub spec fn Shot.ended_low(self, green: Green) -> Bool {
-  @outcome is :missed_low or (@outcome is :short and @inches_uphill_at_rest(green) <= -1)
+pub spec fn Shot.ended_low(self) -> Bool {
+  @outcome is :missed_low or (@outcome is :short and @inches_high <= -1)
 }
 
-pub spec fn Shot.ended_high(self, green: Green) -> Bool {
-  @outcome is :missed_high or (@outcome is :short and @inches_uphill_at_rest(green) >= 1)
-}
-
-pub spec fn Shot.inches_uphill_at_rest(self, green: Green) -> Int {
-  right = whole_inches(@path[@path.size - 1].position.x)
-  if green.ground.fall_at(rolling.cup_at(green.length)).x > 0.0 { -right } else { right }
+pub spec fn Shot.ended_high(self) -> Bool {
+  @outcome is :missed_high or (@outcome is :short and @inches_high >= 1)
 }
 
 // A ball that runs over the very center of the cup counts as high, since it didn't fall away.
