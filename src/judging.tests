@@ -1,7 +1,6 @@
 // How a putt's line and pace are judged, in its advice and its mark.
 import json
 import ./green { Green, Number }
-import ./habit { Reading, reading }
 import ./record { Attempt, Record }
 import ./record_panel
 import ./review_panel { finish_words }
@@ -96,24 +95,26 @@ test "a short putt that stopped on neither side still goes by its aim" {
 
 test "a short putt from an older record is judged by its aim" {
   short = Attempt { green: 1, outcome: :short, allowed: 0, needed: 20 }
-  expect reading(Attempt { ..short, allowed: each(-20, 16) }) == :too_little
-  expect reading(Attempt { ..short, allowed: each(18, 22) }) == :about_right
-  expect reading(Attempt { ..short, allowed: 24 }) == :too_much
+  expect line_of(Attempt { ..short, allowed: each(-20, 16) }) == :too_little_curve
+  expect line_of(Attempt { ..short, allowed: each(18, 22) }) == :good
+  expect line_of(Attempt { ..short, allowed: 24 }) == :too_much_curve
 }
 
 test "a short putt isn't blamed if it stopped an inch or more to the other side" {
-  (allowed, way, blame) = each((16, -1, Reading.too_little), (24, 1, Reading.too_much))
+  (allowed, way, blame) = each((16, -1, Line.too_little_curve), (24, 1, Line.too_much_curve))
   short = Attempt { green: 1, outcome: :short, allowed, needed: 20 }
-  expect reading(Attempt { ..short, stopped: way * each(0, 1, 120) }) == blame
-  expect reading(Attempt { ..short, stopped: way * each(-1, -120) }) == :about_right
+  expect line_of(Attempt { ..short, stopped: way * each(0, 1, 120) }) == blame
+  expect line_of(Attempt { ..short, stopped: way * each(-1, -120) }) == :unclear
 }
 
 test "a miss has to pass 3 inches wide to be blamed on her read, and an older one did" {
-  (outcome, allowed, blame) =
-    each((Outcome.missed_low, 10, Reading.too_little), (Outcome.missed_high, 30, Reading.too_much))
+  (outcome, allowed, blame) = each(
+    (Outcome.missed_low, 10, Line.too_little_curve),
+    (Outcome.missed_high, 30, Line.too_much_curve),
+  )
   miss = Attempt { green: 1, outcome, allowed, needed: 20 }
-  expect reading(Attempt { ..miss, wide: each(0, 2) }) == :about_right
-  expect reading(Attempt { ..miss, wide: each(some(3), none) }) == blame
+  expect line_of(Attempt { ..miss, wide: each(0, 2) }) == :good
+  expect line_of(Attempt { ..miss, wide: each(some(3), none) }) == blame
 }
 
 // Works out a putt's mark from what its review shows: the outcome, both aims and how wide it
@@ -178,8 +179,8 @@ test "any putt's advice and its saved mark agree with what its review shows" (
       words = review_panel.advice(green, shot)
       expect mark_in(words.cut(',').0) == mark
       expect excuse_by_review(green, shot)
-        == if words.contains("judge") { some(words[..]) } else { none }
-      expect record_panel.reading_mark(reading(saved)).text == mark
+        == if words.contains("judge") { some(words) } else { none }
+      expect record_panel.mark_for(line_of(saved)).text == mark
     }
   }
 }

@@ -1,7 +1,8 @@
 // Her record's counts, a mark for each of her latest reads, and any habit of curve.
 import extra/term_ui as ui
 import extra/tui { Run, Style }
-import ./habit { Reading }
+import ./habit
+import ./judging { Line }
 import ./labels { heading }
 import ./record { Attempt, Record }
 import ./shot { Outcome }
@@ -19,18 +20,19 @@ pub fn show(record: Record) {
   }
 
   reads = habit.latest_reads(record)
-  ui.styled_text(reads.map(attempt => reading_mark(habit.reading(attempt))))
+  ui.styled_text(reads.map(attempt => mark_for(judging.line_of(attempt))))
   ui.text(habit_words(reads))
 }
 
-pub table reading_mark(reading: Reading) -> Run {
-  :too_little  => Run { text: "▼", style: Style { color: :red } }
-  :about_right => Run { text: "●", style: Style { color: :green } }
-  :too_much    => Run { text: "▲", style: Style { color: :yellow } }
+pub table mark_for(line: Line) -> Run {
+  :too_little_curve => Run { text: "▼", style: Style { color: :red } }
+  :good or :unclear => Run { text: "●", style: Style { color: :green } }
+  :too_much_curve   => Run { text: "▲", style: Style { color: :yellow } }
 }
 
 fn habit_words(reads: [Attempt]) -> Text {
-  (little, much) = (habit.count_of(reads, :too_little), habit.count_of(reads, :too_much))
+  (little, much) =
+    (habit.count_of(reads, :too_little_curve), habit.count_of(reads, :too_much_curve))
   match habit.habit_in(reads) {
     :too_early => "Any habit will show once you've played {habit.min_reads} greens."
     :under_reads => "Habit: too little curve (▼) on {little} of your last {reads.size} greens."

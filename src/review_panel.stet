@@ -2,7 +2,7 @@
 import extra/term_ui as ui
 import ./green { Green }
 import ./ground { whole_inches }
-import ./habit
+import ./judging { Judgment, Line, Pace }
 import ./labels { heading, legend, muted }
 import ./lengths { length_words, putt_words, sideways_words }
 import ./pictures
@@ -11,9 +11,6 @@ import ./rolling
 import ./shot { Shot }
 import ./stroll { Spot, Stroll }
 import ./tee
-
-// A strength within this many inches of the best one is good pace.
-const pace_tolerance = 6
 
 pub fn show(green: Green, stroll: Stroll, shot: Shot) {
   claim before tee.judge(spot, rolled) { stroll.tee == spot and identical(rolled, shot) }
@@ -61,9 +58,9 @@ fn beyond_words(feet: F64) -> Text {
   "{length_words(max(whole_inches(feet.abs()), 1))} {if feet < 0.0 { "short" } else { "past" }}"
 }
 
-// The curve is judged as it is in her record, and the pace is compared with the best putt's.
-pub fn advice(green: Green, shot: Shot) -> Text {
-  claim before habit.reading(judged) { judged == Attempt.new(green, shot) }
+pub fn advice(green: Green, shot: Shot) -> Str {
+  // The line is judged as it is in her record.
+  claim before judging.line_of(judged) { judged == Attempt.new(green, shot) }
 
   // The words never send her farther to the side where the ball ended.
   claim if shot.ended_high() { not result.starts_with("Too little curve") }
@@ -77,7 +74,7 @@ pub fn advice(green: Green, shot: Shot) -> Text {
   // If neither was, and it isn't blamed on her read, she's told that its pace hid her line.
   claim if shot.outcome is not :holed
       and not was_close
-      and habit.reading(Attempt.new(green, shot)) is :about_right {
+      and judging.line_of(Attempt.new(green, shot)) is :good | :unclear {
     if shot.outcome is not :short and shot.putt.strength > green.best.strength {
       result == "Too firm to judge the line."
     } else {
@@ -86,26 +83,22 @@ pub fn advice(green: Green, shot: Shot) -> Text {
   }
 
   if shot.outcome is :holed { return "Well read." }
-  attempt = Attempt.new(green, shot)
-  reading = habit.reading(attempt)
-  extra = shot.putt.strength - green.best.strength
+  Judgment { line, pace } = judging.judge(green, shot)
+  advice_for(line, pace)
+}
 
-  // Her aim erred one way and her ball the other, so its pace hid how good her read was.
-  if reading is :about_right and not habit.has_good_line(attempt) {
-    is_too_firm = extra > 0 and shot.outcome is not :short
-    return if is_too_firm { "Too firm to judge the line." } else { "Too soft to judge the line." }
-  }
-
-  is_good_pace = extra.abs() <= pace_tolerance
-  if reading is :about_right and is_good_pace { return "Very nearly." }
-  curve = match reading {
-    :too_little => "Too little curve"
-    :about_right => "Good line"
-    :too_much => "Too much curve"
-  }
-
-  pace = if is_good_pace { "good pace" } else if extra > 0 { "too firm" } else { "too soft" }
-  "{curve}, {pace}."
+table advice_for(line: Line, pace: Pace) -> Str {
+  :good             | :good     => "Very nearly."
+  :good             | :too_firm => "Good line, too firm."
+  :good             | :too_soft => "Good line, too soft."
+  :unclear          | :too_firm => "Too firm to judge the line."
+  :unclear          | _         => "Too soft to judge the line."
+  :too_little_curve | :good     => "Too little curve, good pace."
+  :too_little_curve | :too_firm => "Too little curve, too firm."
+  :too_little_curve | :too_soft => "Too little curve, too soft."
+  :too_much_curve   | :good     => "Too much curve, good pace."
+  :too_much_curve   | :too_firm => "Too much curve, too firm."
+  :too_much_curve   | :too_soft => "Too much curve, too soft."
 }
 
 fn bend_place(shot: Shot) -> Text {
