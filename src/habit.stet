@@ -33,12 +33,12 @@ spec fn first_putts(putts: [Attempt]) -> [Attempt] {
   first_putts(earlier) + if earlier.any(putt => putt.green == latest.green) { [] } else { [latest] }
 }
 
-pub type Habit = too_early | under_reads | over_reads | balanced
+pub type CurveHabit = too_few_reads | under_reads | over_reads | balanced
 
 // A golfer who errs as often one way as the other will sometimes have a majority by chance. So a
 // habit also has to be twice as common as its opposite.
-pub fn habit_in(reads: [Attempt]) -> Habit {
-  claim (result is :too_early) == (reads.size < 5)
+pub fn curve_habit_in(reads: [Attempt]) -> CurveHabit {
+  claim (result is :too_few_reads) == (reads.size < 5)
 
   // She's never accused of a habit that most of her reads don't show, and a high miss doesn't
   // show too little curve.
@@ -48,7 +48,7 @@ pub fn habit_in(reads: [Attempt]) -> Habit {
   }
 
   // And it isn't kept from her if two reads in three show it.
-  claim if reads.size >= 5 and 3 * count_of(reads, :too_little_curve) >= 2 * reads.size {
+  claim if reads.size >= 5 and 3 * count_lines(reads, :too_little_curve) >= 2 * reads.size {
     result is :under_reads
   }
 
@@ -58,18 +58,20 @@ pub fn habit_in(reads: [Attempt]) -> Habit {
       > reads.size
   }
 
-  claim if reads.size >= 5 and 3 * count_of(reads, :too_much_curve) >= 2 * reads.size {
+  claim if reads.size >= 5 and 3 * count_lines(reads, :too_much_curve) >= 2 * reads.size {
     result is :over_reads
   }
 
-  if reads.size < min_reads { return :too_early }
-  (little, much) = (count_of(reads, :too_little_curve), count_of(reads, :too_much_curve))
+  if reads.size < min_reads { return :too_few_reads }
+  (little, much) = (count_lines(reads, :too_little_curve), count_lines(reads, :too_much_curve))
   if 2 * little > reads.size and little >= 2 * much { return :under_reads }
   if 2 * much > reads.size and much >= 2 * little { return :over_reads }
   :balanced
 }
 
-pub fn count_of(reads: [Attempt], wanted: Line) -> Size {
+pub fn count_lines(reads: [Attempt], wanted: Line) -> Size {
+  claim result == reads.count(putt => line_of(putt) == wanted)
+
   reads.count(attempt => line_of(attempt) == wanted)
 }
 

@@ -18,10 +18,10 @@ fn record_of(letters: Str) -> Record {
   record
 }
 
-fn habit_after(letters: Str) -> Habit { habit_in(latest_reads(record_of(letters))) }
+fn habit_after(letters: Str) -> CurveHabit { curve_habit_in(latest_reads(record_of(letters))) }
 
 test "a habit takes five reads, a majority, and twice as many as the opposite" {
-  expect habit_after(each("", "LLLL")) == :too_early
+  expect habit_after(each("", "LLLL")) == :too_few_reads
   expect habit_after(each("LLLLL", "LLLHH", "LLLLMM")) == :under_reads
   expect habit_after(each("MMMMM", "MMMHL", "MMMMLL")) == :over_reads
   expect habit_after(each("HHHHH", "LLLHHH", "LLLMM", "MMMLL", "MMMHHH")) == :balanced
@@ -35,7 +35,7 @@ test "she can lose a habit" {
 test "trying a green again, once she has seen it, doesn't hide a habit" {
   var record = record_of("LLLLL")
   for again in 0..30 { record.add("again {again}", putt_of(1 + again % 5, 'H')) }
-  expect habit_in(latest_reads(record)) == :under_reads
+  expect curve_habit_in(latest_reads(record)) == :under_reads
 }
 
 test "a golfer is told her habit" {

@@ -8,7 +8,7 @@ import ./record { Attempt, Record }
 import ./shot { Outcome }
 
 pub fn show(record: Record) {
-  claim before habit.habit_in(judged) { judged == habit.latest_reads(record) }
+  claim before habit.curve_habit_in(judged) { judged == habit.latest_reads(record) }
 
   heading("Your record: {record.attempts.size.with_noun("putt", "putts")}")
   for pair in [[Outcome.holed, :missed_high], [Outcome.short, :missed_low]] {
@@ -32,9 +32,9 @@ pub table mark_for(line: Line) -> Run {
 
 fn habit_words(reads: [Attempt]) -> Text {
   (little, much) =
-    (habit.count_of(reads, :too_little_curve), habit.count_of(reads, :too_much_curve))
-  match habit.habit_in(reads) {
-    :too_early => "Any habit will show once you've played {habit.min_reads} greens."
+    (habit.count_lines(reads, :too_little_curve), habit.count_lines(reads, :too_much_curve))
+  match habit.curve_habit_in(reads) {
+    :too_few_reads => "Any habit will show once you've played {habit.min_reads} greens."
     :under_reads => "Habit: too little curve (▼) on {little} of your last {reads.size} greens."
     :over_reads => "Habit: too much curve (▲) on {much} of your last {reads.size} greens."
     :balanced =>
