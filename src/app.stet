@@ -1,11 +1,12 @@
 // The trainer's state, and what the golfer can do to it. This module knows nothing about the
 // screen.
-import ./green { Green, Number, aim_step, is_on_steps, strength_step }
+import ./green { Green, Number, aim_step, strength_step }
 import ./ground { is_on_green }
 import ./record { Attempt, Record }
 import ./rolling { Aim, Putt, Strength }
 import ./shot { Outcome, Shot }
-import ./stroll { Direction, Spot, Stroll, tilt_at }
+import ./stroll { Direction, Stroll }
+import ./visit { Visit, has_paid_her_way }
 
 // What's beside the chart in the review.
 pub type Page = usual | feet
@@ -19,19 +20,11 @@ pub table Way | change: Int {
 // While the ball rolls, `tick` is how far along its path the screen has got.
 pub type Stage = walking | aiming | rolling(Shot, tick: Size) | reviewing(Shot, Page)
 
-// A stroll, and the putt that she had lined up on it.
-data Visit { stroll: Stroll, putt: Putt }
-
-fn Visit.new(green: Green) -> Visit {
-  Visit { stroll: Stroll.new(green.ground), putt: green.level_putt() }
-}
-
-// `putt` is the one that she's lining up. `kept` has each other green that she left without
-// putting.
+// `visit` is to the green that she's on, and `kept` has one for each other green that she left
+// without putting.
 pub type App {
   pub readonly green: Green,
-  pub readonly stroll: Stroll,
-  pub readonly putt: Putt,
+  pub readonly visit: Visit,
   pub readonly stage: Stage = :walking,
   pub readonly record: Record,
   kept: Map<Number, Visit> = Map(),
@@ -40,22 +33,15 @@ pub type App {
   claim identical(@green, Green.new(@green.number))
   claim every method except [next_green, leaf, go_to] { identical(@green, old @green) }
 
-  // What she feels is this green's tilt where she stands.
-  claim @stroll.felt == tilt_at(@green.ground, @stroll.feet)
-
-  // Her putt keeps to the same steps as the best one, so the keys can always take her there.
-  claim is_on_steps(@putt)
-
-  // The same goes for each stroll that she has left, and none is kept for the green that she's on.
+  // Each visit belongs on its own green, and none is kept for the green that she's on.
+  claim @visit.belongs_on(@green)
   claim every number, visit in @kept {
-    number != @green.number
-      and visit.stroll.felt == tilt_at(Green.new(number).ground, visit.stroll.feet)
-      and is_on_steps(visit.putt)
+    number != @green.number and visit.belongs_on(Green.new(number))
   }
 
   // The ball that she watches and reviews is the putt that she lined up, rolled on this green.
   claim if @stage is :rolling(shot, _) | :reviewing(shot, _) {
-    identical(shot, Shot.new(@green, @putt))
+    identical(shot, Shot.new(@green, @visit.putt))
   }
 
   // A review always opens on its usual page.
@@ -71,7 +57,7 @@ pub type App {
   // The strike leaves her stroll as it was, and it never changes after that. All that she can do is
   // start another.
   claim every method {
-    if not @is_before_putt() { @stroll == old @stroll }
+    if not @is_before_putt() { @visit.stroll == old @visit.stroll }
   }
   claim every method except [try_again, next_green, go_to] {
     if not (old self).is_before_putt() { not @is_before_putt() }
@@ -81,10 +67,8 @@ pub type App {
   // back, wherever she goes in between.
   claim every method {
     every number: Number {
-      spec before = (old self).visit_to(number)
-      spec after = @visit_to(number)
       (number == old @green.number and (old self).is_before_putt() and not @is_before_putt())
-        or steps_taken(after) - steps_taken(before) == feet_between(place(before), place(after))
+        or has_paid_her_way((old self).visit_to(number), @visit_to(number))
     }
   }
 
@@ -97,7 +81,7 @@ pub type App {
 
   // Her tee stays where she set it until she has another stroll.
   claim every method except [set_tee, try_again, next_green, leaf, go_to] {
-    @stroll.tee == old @stroll.tee
+    @visit.stroll.tee == old @visit.stroll.tee
   }
 
   // Walking, aiming, watching again, leafing and moving on all leave the record as it is.
@@ -107,70 +91,53 @@ spec fn App.is_before_putt(self) -> Bool { @stage is :walking | :aiming }
 
 // What she has begun on this green, and hasn't ended with a putt.
 spec fn App.visit_to(self, number: Number) -> Visit? {
-  if number == @green.number and @is_before_putt() {
-    Visit { stroll: @stroll, putt: @putt }
-  } else {
-    @kept.get(number)
-  }
+  if number == @green.number and @is_before_putt() { @visit } else { @kept.get(number) }
 }
 
 // She's strolling this green as she left it, or else as if she had started on it.
 spec fn App.has_arrived_from(self, before: App) -> Bool {
   @stage is :walking
-    and if before.visit_to(@green.number) is some(visit) {
-      @stroll == visit.stroll and @putt == visit.putt
+    and if before.visit_to(@green.number) is some(left) {
+      @visit == left
     } else {
-      @is_fresh()
+      @visit.is_fresh(@green)
     }
 }
 
-// She's at the ball with all of her steps, and the putt that's lined up for her tells her nothing
-// but the distance.
-spec fn App.is_fresh(self) -> Bool {
-  @stroll.feet == Spot { x: 0, y: 0 }
-    and @stroll.steps_left() == 20
-    and @stroll.tee is none
-    and @putt == Putt { aim: 0, strength: (@green.length + 1) * 12 }
-}
-
-// With no stroll begun, she has all of her steps and will start at the ball.
-spec fn steps_taken(visit: Visit?) -> Int { visit?.stroll.footprints.size else 0 }
-spec fn place(visit: Visit?) -> Spot { visit?.stroll.feet else Spot { x: 0, y: 0 } }
-
-spec fn feet_between(from: Spot, to: Spot) -> Int { (to.x - from.x).abs() + (to.y - from.y).abs() }
-
 pub fn App.new(number: Number, take record: Record) -> App {
   claim result.green.number == number and identical(result.record, record)
-  claim result.stage is :walking and result.is_fresh() and result.kept.is_empty()
+  claim result.stage is :walking and result.visit.is_fresh(result.green) and result.kept.is_empty()
 
   green = Green.new(number)
-  Visit { stroll, putt } = Visit.new(green)
-  App { green, stroll, putt, record }
+  App { green, visit: Visit.new(green), record }
 }
 
 // While she aims, left and right move the aim, and forward and back change the strength.
 pub fn App.move(edit self, direction: Direction) {
   // A step is never refused while she has one left, unless it would leave the green.
-  spec next = (old @stroll).feet.toward(direction)
-  claim if old @stage is :walking and (old @stroll).steps_left() > 0 and is_on_green(next.point()) {
-    @stroll.feet == next
+  spec next = (old @visit.stroll).feet.toward(direction)
+  claim if old @stage is :walking
+      and (old @visit.stroll).steps_left() > 0
+      and is_on_green(next.point()) {
+    @visit.stroll.feet == next
   }
 
   // The aim and the strength move by one step, unless that would pass their limits.
-  spec aim = (old @putt).aim + 2 * direction.x
-  spec strength = (old @putt).strength + 6 * direction.y
-  claim @putt
+  spec aim = (old @visit.putt).aim + 2 * direction.x
+  spec strength = (old @visit.putt).strength + 6 * direction.y
+  claim @visit.putt
     == if old @stage is :aiming and -72 <= aim <= 72 and 24 <= strength <= 360 {
       Putt { aim, strength }
     } else {
-      old @putt
+      old @visit.putt
     }
 
   match @stage {
-    :walking => @stroll.step(@green.ground, direction)
-    :aiming => @putt = Putt {
-      aim: Aim.of(@putt.aim + direction.x * aim_step) else @putt.aim,
-      strength: Strength.of(@putt.strength + direction.y * strength_step) else @putt.strength,
+    :walking => @visit.stroll.step(@green.ground, direction)
+    :aiming => @visit.putt = Putt {
+      aim: Aim.of(@visit.putt.aim + direction.x * aim_step) else @visit.putt.aim,
+      strength: Strength.of(@visit.putt.strength + direction.y * strength_step)
+        else @visit.putt.strength,
     }
     :rolling(_, _) | :reviewing(_, _) => {}
   }
@@ -178,13 +145,15 @@ pub fn App.move(edit self, direction: Direction) {
 
 pub fn App.set_tee(edit self) {
   // It goes in where she stands, even with no steps left, and only during the stroll.
-  claim @stroll.tee == if old @stage is :walking { some(old @stroll.feet) } else { old @stroll.tee }
+  claim @visit.stroll.tee
+    == if old @stage is :walking { some(old @visit.stroll.feet) } else { old @visit.stroll.tee }
 
   // It costs no step, and nothing else changes.
-  claim @stroll.feet == old @stroll.feet and @stroll.footprints == old @stroll.footprints
-  claim @putt == old @putt and identical(@stage, old @stage)
+  claim @visit.stroll.feet == old @visit.stroll.feet
+    and @visit.stroll.footprints == old @visit.stroll.footprints
+  claim @visit.putt == old @visit.putt and identical(@stage, old @stage)
 
-  if @stage is :walking { @stroll.set_tee() }
+  if @stage is :walking { @visit.stroll.set_tee() }
 }
 
 pub fn App.take_aim(edit self) {
@@ -209,16 +178,18 @@ pub fn App.strike(edit self, id: Str) {
 
   // What rolls is the putt that she lined up, and the record has it under this green and her aim.
   claim if old @stage is :aiming {
-    @putt == old @putt and @stage is :rolling(shot, 0) and identical(shot, Shot.new(@green, @putt))
+    @visit.putt == old @visit.putt
+      and @stage is :rolling(shot, 0)
+      and identical(shot, Shot.new(@green, @visit.putt))
   }
 
   claim if old @stage is :aiming and not (old @record).attempts.has(id) {
     @stage is :rolling(shot, _)
       and @record.attempts.get(id) is some(attempt)
-      and attempt == Attempt.new(@green, shot, old @stroll.tee)
+      and attempt == Attempt.new(@green, shot, old @visit.stroll.tee)
       and attempt.green == @green.number
       and attempt.outcome == shot.outcome
-      and attempt.allowed == @green.allowance(@putt)
+      and attempt.allowed == @green.allowance(@visit.putt)
       and attempt.needed == @green.allowance(@green.best)
   }
 
@@ -230,8 +201,8 @@ pub fn App.strike(edit self, id: Str) {
   }
 
   if @stage is not :aiming { return }
-  shot = Shot.new(@green, @putt)
-  @record.add(id, Attempt.new(@green, shot, @stroll.tee))
+  shot = Shot.new(@green, @visit.putt)
+  @record.add(id, Attempt.new(@green, shot, @visit.stroll.tee))
   @stage = :rolling(shot, 0)
 }
 
@@ -260,12 +231,15 @@ pub fn App.watch_again(edit self) {
 // She gets a fresh stroll, and her last putt is still lined up.
 pub fn App.try_again(edit self) {
   claim if old @stage is :reviewing(_, _) {
-    @stage is :walking and @stroll.steps_left() == 20 and @stroll.tee is none
+    @stage is :walking and @visit.stroll.steps_left() == 20 and @visit.stroll.tee is none
   } else {
     identical(self, old self)
   }
 
-  if @stage is :reviewing(_, _) { (@stroll, @stage) = (Stroll.new(@green.ground), :walking) }
+  if @stage is :reviewing(_, _) {
+    @visit.stroll = Stroll.new(@green.ground)
+    @stage = :walking
+  }
 }
 
 pub fn App.next_green(edit self) {
@@ -297,13 +271,10 @@ pub fn App.leaf(edit self, way: Way) {
 fn App.go_to(edit self, number: Number) {
   claim @green.number == number and @has_arrived_from(old self)
 
-  if @stage is :walking | :aiming {
-    @kept[@green.number] = Visit { stroll: @stroll, putt: @putt }
-  }
-
-  green = Green.new(number)
-  visit = @kept.swap_remove(number) else Visit.new(green)
-  (@green, @stroll, @putt, @stage) = (green, visit.stroll, visit.putt, :walking)
+  if @stage is :walking | :aiming { @kept[@green.number] = @visit }
+  @green = Green.new(number)
+  @visit = @kept.swap_remove(number) else Visit.new(@green)
+  @stage = :walking
 }
 
 // Takes in the putts that she has played in other windows.

@@ -1,9 +1,10 @@
 // Leafing through the greens with [ and ], and coming back to a stroll that she left.
 import ./green { Number }
 import ./rolling { Putt }
-import ./stroll { Direction, Stroll }
+import ./stroll { Direction }
 import ./testing/keys { escape, key_for }
 import ./testing/player { Player }
+import ./visit { Visit }
 
 const highest = 9223372036854775807
 const out_and_back = "wwwwwwwwwwssssssssss"
@@ -12,7 +13,7 @@ test "] takes her to the next number with a fresh stroll, and her putt counts th
   var player = Player(3)
   screen = player.press("wwwwwt]")
   expect screen.contains("Green 4, 13 ft to the cup") and screen.contains("20 steps left")
-  expect player.app.stroll.feet == stroll.Spot { x: 0, y: 0 } and not screen.contains("\"")
+  expect player.app.visit.stroll.feet == stroll.Spot { x: 0, y: 0 } and not screen.contains("\"")
   expect player.screen().tees() == [] and not screen.contains("Your tee is set")
   words = player.screen().panel_words()
   expect words.contains("Falls right 2%") and words.contains("Downhill 2%")
@@ -103,7 +104,7 @@ test "leafing to a green that she hasn't strolled is the same as starting on it 
     var started = Player(expected, record: record)
     expect player.app.green == started.app.green and player.app.record == record
     if strolled.has(expected) { continue }
-    expect player.app.stroll == started.app.stroll and player.app.putt == started.app.putt
+    expect player.app.visit == started.app.visit
     expect player.screen() == started.screen()
   }
 }
@@ -192,18 +193,16 @@ fn keys_for(deed: Deed) -> Text {
   }
 }
 
-fn Player.stance(self) -> (Stroll, Putt) { (@app.stroll, @app.putt) }
-
 test "wherever she goes, a green is as she left it and has 20 steps between putts" (
   deeds: List<Deed>,
 ) {
-  var player = Player(2), last_seen = Map<Int, (Stroll, Putt)>(), walked = Map<Int, Int>()
+  var player = Player(2), last_seen = Map<Int, Visit>(), walked = Map<Int, Int>()
 
   // She ends by looking in on the greens around her.
   tour = List.filled(3, Deed.leaf_lower) + List.filled(6, Deed.leaf_higher)
   for deed in deeds.first_items(30) + tour {
     for key in keys_for(deed).char_list() {
-      (here, feet) = (Int(player.app.green.number), player.app.stroll.feet)
+      (here, feet) = (Int(player.app.green.number), player.app.visit.stroll.feet)
       _ = player.press("{key}")
       if key == ' ' {
         last_seen.swap_remove(here)
@@ -213,13 +212,13 @@ test "wherever she goes, a green is as she left it and has 20 steps between putt
       if player.app.stage is not :walking { continue }
       now = Int(player.app.green.number)
       if now != here {
-        expect player.stance() == (last_seen.get(now) else Player(now).stance())
-      } else if deed is :walk(_, _) and player.app.stroll.feet != feet {
+        expect player.app.visit == (last_seen.get(now) else Player(now).app.visit)
+      } else if deed is :walk(_, _) and player.app.visit.stroll.feet != feet {
         walked.increment(now)
       }
 
-      last_seen[now] = player.stance()
-      expect player.app.stroll.steps_left() == 20 - (walked.get(now) else 0) >= 0
+      last_seen[now] = player.app.visit
+      expect player.app.visit.stroll.steps_left() == 20 - (walked.get(now) else 0) >= 0
     }
   }
 }

@@ -16,7 +16,7 @@ fn expect_nothing_is_hidden(screen: Screen) {
 
 test "nothing on the chart has the color of what's behind it" (number: Number, putt: Putt) {
   var player = Player(number)
-  for keys in ["wwwtwwwdd", keys_to_line_up(player.app.putt, putt), " ", "", "\r"] {
+  for keys in ["wwwtwwwdd", keys_to_line_up(player.app.visit.putt, putt), " ", "", "\r"] {
     player.session.advance(40ms)
     _ = player.press(keys)
     for palette in [ColorSupport.ansi16, :ansi256, :true_color] {

@@ -28,8 +28,11 @@ test "before the putt, greens that feel alike look alike" {
   for number in 1..=120 {
     var player = Player(number)
     _ = player.press(keys)
-    feel =
-      (Int(player.app.green.length), player.app.stroll.felt.right, player.app.stroll.felt.forward)
+    feel = (
+      Int(player.app.green.length),
+      player.app.visit.stroll.felt.right,
+      player.app.visit.stroll.felt.forward,
+    )
     if seen.get(feel) is some(sight) {
       expect player.sight() == sight
       compared += 1

@@ -9,7 +9,7 @@ test "the arrows set the aim and the strength, up to their limits" {
   screen = player.press("\r{left}{left}{up}")
   expect screen.contains("4 in left") and screen.contains("15 ft 6 in on level ground")
   _ = player.press("d".repeat(40) + "s".repeat(30))
-  expect player.app.putt == Putt { aim: 72, strength: 24 }
+  expect player.app.visit.putt == Putt { aim: 72, strength: 24 }
 }
 
 test "only Space strikes the ball, and only once she has taken aim" {

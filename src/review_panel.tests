@@ -35,7 +35,7 @@ test "any putt's review fits on the screen" (number: Number, putt: Putt) {
 test "the review names what the ball did on this green" (number: Number, putt: Putt) {
   green = Green(number)
   var player = review_of(number, each(putt, green.best))
-  rolled = rolling.roll(green.ground, green.length, player.app.putt)
+  rolled = rolling.roll(green.ground, green.length, player.app.visit.putt)
   review = player.review()
   if rolled.is_holed {
     expect review.outcome == "Holed" and review.finish == "It's in the cup!"

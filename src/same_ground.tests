@@ -80,7 +80,7 @@ test "the words and the soles show every tilt that a green can have" {
 
 fn expect_she_feels_her_green(edit player: Player, number: Number) {
   expect player.press("").contains("Green {number},")
-  feet = player.app.stroll.feet.point()
+  feet = player.app.visit.stroll.feet.point()
   tilt = surveyed_tilt(Green(number).ground, feet)
   screen = player.screen()
   expect_words_say(screen.panel(), tilt)
@@ -121,7 +121,7 @@ test "the feet page recalls what the screen showed on her latest stroll" (
   var shown = Map<Int, (Int, Text)>()
   for key in [""] + walk.first_items(24).map(direction => key_for(direction)) {
     _ = player.press(key)
-    (panel, feet) = (player.screen().panel(), player.app.stroll.feet)
+    (panel, feet) = (player.screen().panel(), player.app.visit.stroll.feet)
     percent = percent_after(panel, "Falls right") - percent_after(panel, "Falls left")
     if shown.get(feet.y) is some((nearest, _)) and nearest < feet.x.abs() { continue }
     shown[feet.y] = (feet.x.abs(), side_words(percent))
@@ -135,7 +135,7 @@ test "the feet page recalls what the screen showed on her latest stroll" (
 test "the feet page has this green's tilts along her ball's path" (number: Number, putt: Putt) {
   green = Green(number)
   var player = review_of(number, each(putt, green.best))
-  rolled = rolling.roll(green.ground, green.length, player.app.putt)
+  rolled = rolling.roll(green.ground, green.length, player.app.visit.putt)
   var met = List<Text>()
   for tick, ball in rolled.path {
     has_dropped = rolled.is_holed and tick == rolled.path.size - 1
@@ -222,7 +222,7 @@ test "the review traces her putt and the best one on this green" (number: Number
   green = Green(number)
   var player = review_of(number, each(putt, green.best))
   screen = player.screen()
-  hers = rolling.roll(green.ground, green.length, player.app.putt)
+  hers = rolling.roll(green.ground, green.length, player.app.visit.putt)
   best = rolling.roll(green.ground, green.length, green.best)
   expect_traced(screen, hers.path, pictures.ball, [pictures.bend])
   expect_traced(screen, best.path, pictures.best_line, [pictures.ball, pictures.bend])
@@ -237,7 +237,7 @@ test "the ball that she watches is her putt, in real time" (number: Number, putt
   _ = player.line_up(putt)
   _ = player.press(" ")
   green = Green(number)
-  path = rolling.roll(green.ground, green.length, player.app.putt).path
+  path = rolling.roll(green.ground, green.length, player.app.visit.putt).path
 
   // Even the softest putt rolls for longer than this.
   for _ in 0..20 {
@@ -257,7 +257,7 @@ test "the line that she aims along is the ball's path on level ground" (
   var player = Player(number)
   _ = player.line_up(putt)
   level = Ground { fall: vec2(0.0, 0.0) }
-  path = rolling.path_without_cup(level, player.app.green.length, player.app.putt)
+  path = rolling.path_without_cup(level, player.app.green.length, player.app.visit.putt)
   dots = player.screen().dots(pictures.aim_line)
   expect dots.all(dot => path.any(ball => (ball.position - dot).length() < 0.25))
 

@@ -51,7 +51,7 @@ test "arrows and letters walk, and the screen shows the tilt where she stands" {
   var player = Player(1)
   expect player.press("").contains("20 steps left")
   screen = player.press("{up}{up}wk{left}ahdsj")
-  expect player.app.stroll.feet == Spot { x: -2, y: 2 }
+  expect player.app.visit.stroll.feet == Spot { x: -2, y: 2 }
   expect screen.contains("10 steps left")
 }
 
@@ -77,13 +77,13 @@ test "going back to the stroll gives her no more steps" {
 test "no walking key adds to her stroll once she has struck" {
   key = each(up, down, right, left, "w", "a", "s", "d", "h", "j", "k", "l")
   var player = Player(3), idle = Player(3)
-  putt = "wwwww" + keys_to_line_up(player.app.putt, Putt { aim: 18, strength: 156 }) + " "
+  putt = "wwwww" + keys_to_line_up(player.app.visit.putt, Putt { aim: 18, strength: 156 }) + " "
 
   // These reach the roll, the usual page, the feet page and a second look at the roll.
   for keys in [putt, "\r", "f", "v", "\rf"] {
     _ = idle.press(keys)
     _ = player.press(keys + key.repeat(3))
-    expect player.app.stroll == idle.app.stroll and player.screen() == idle.screen()
+    expect player.app.visit.stroll == idle.app.visit.stroll and player.screen() == idle.screen()
   }
 
   expect player.screen().feet_rows().filter(row => row.felt == "-").map(row => row.out)

@@ -33,7 +33,7 @@ test "the chart shows her tee as she strolls, aims and reviews" {
   // ball.
   (walk, x, y) = each(("wwwww", 0, 5), ("w".repeat(14), 0, 14), ("dddwwww", 3, 4), ("ss", 0, -2))
   var player = Player(7)
-  for keys in [walk + "ta", "\r", escape, keys_to_play(player.app.putt, Green(7).best)] {
+  for keys in [walk + "ta", "\r", escape, keys_to_play(player.app.visit.putt, Green(7).best)] {
     _ = player.press(keys)
     expect player.screen().tees() == [vec2(F64(x), F64(y))]
   }
@@ -58,8 +58,8 @@ test "t does nothing once she has left the stroll" {
   _ = player.press(each("www", "wtww"))
   for keys in ["\r", " ", "\r"] {
     before = player.press(keys)
-    stroll = copy player.app.stroll
-    expect player.press("t") == before and player.app.stroll == stroll
+    stroll = copy player.app.visit.stroll
+    expect player.press("t") == before and player.app.visit.stroll == stroll
   }
 }
 
@@ -124,7 +124,7 @@ test "any tee's verdict follows from the feet that the review prints" (
   _ = player.press((if x < 0 { "a" } else { "d" }).repeat(x.abs()) + "t")
   _ = player.play(each(putt, player.app.green.best))
   (first, last) = player.screen().bend_feet()
-  stretch = Shot(Green(number), player.app.putt).bend_path().map(ball => ball.position)
+  stretch = Shot(Green(number), player.app.visit.putt).bend_path().map(ball => ball.position)
   expect "{first} {last}" == "{stretch[0].y.to_fixed(0)} {stretch[stretch.size - 1].y.to_fixed(0)}"
   expect player.review().tee
     == if y < first {
@@ -142,7 +142,7 @@ test "a wide putt's stretch is counted toward the cup, as her tee is" {
   var player = Player(117)
   _ = player.press("w".repeat(11) + "d".repeat(6) + "t")
   screen = player.play(Putt { aim: 72, strength: 168 })
-  expect Shot(Green(117), player.app.putt).is_at_bend(vec2(6.0, 11.0))
+  expect Shot(Green(117), player.app.visit.putt).is_at_bend(vec2(6.0, 11.0))
   expect screen.contains("Bent most from 11 to 13 ft out")
   expect player.review().tee == "Your tee was on it. Well chosen."
   _ = player.press("f")

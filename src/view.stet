@@ -67,10 +67,10 @@ spec fn may_show(app: App, surveyed: Ground) -> Bool {
 // Only the review is given the green. The other stages get its length, and none of its ground.
 fn picture(app: App) -> chart.Chart {
   match app.stage {
-    :walking => pictures.walking(app.green.length, app.stroll)
-    :aiming => pictures.aiming(app.green.length, app.stroll, app.putt)
+    :walking => pictures.walking(app.green.length, app.visit.stroll)
+    :aiming => pictures.aiming(app.green.length, app.visit.stroll, app.visit.putt)
     :rolling(shot, tick) => pictures.rolling(app.green.length, shot.path[..tick + 1])
-    :reviewing(shot, _) => pictures.reviewing(app.green, app.stroll, shot)
+    :reviewing(shot, _) => pictures.reviewing(app.green, app.visit.stroll, shot)
   }
 }
 
@@ -78,14 +78,14 @@ fn picture(app: App) -> chart.Chart {
 pub proof fn picture_hides_the_ground(one: App, other: App) {
   require one.stage is :walking | :aiming, one.stage == other.stage
   require one.green.length == other.green.length
-  require one.stroll == other.stroll, one.putt == other.putt
+  require one.visit == other.visit
 
   claim if picture(one) returns drawn { identical(picture(other), drawn) }
 }
 
 fn panel(app: App) {
-  claim before stroll_panel.show(stroll) { stroll == app.stroll }
-  claim before putt_panel.aiming(putt) { putt == app.putt }
+  claim before stroll_panel.show(stroll) { stroll == app.visit.stroll }
+  claim before putt_panel.aiming(putt) { putt == app.visit.putt }
   claim before record_panel.show(record) { identical(record, app.record) }
   claim before feet_page.tee_record(record) { identical(record, app.record) }
   claim before review_panel.show(green, stroll, shot) { is_under_review(app, green, stroll, shot) }
@@ -95,12 +95,12 @@ fn panel(app: App) {
   }
 
   match app.stage {
-    :walking => stroll_panel.show(app.stroll)
-    :aiming => putt_panel.aiming(app.putt)
+    :walking => stroll_panel.show(app.visit.stroll)
+    :aiming => putt_panel.aiming(app.visit.putt)
     :rolling(shot, _) => putt_panel.rolling(shot.putt)
-    :reviewing(shot, :usual) => review_panel.show(app.green, app.stroll, shot)
+    :reviewing(shot, :usual) => review_panel.show(app.green, app.visit.stroll, shot)
     :reviewing(shot, :feet) => ui.column(() => {
-      feet_page.tilt_rows(app.green, app.stroll, shot)
+      feet_page.tilt_rows(app.green, app.visit.stroll, shot)
       feet_page.tee_record(app.record)
     })
   }
@@ -118,7 +118,7 @@ spec fn is_under_review(app: App, green: Green, stroll: Stroll, shot: Shot) -> B
   app.stage is :reviewing(struck, _)
     and identical(shot, struck)
     and identical(green, app.green)
-    and stroll == app.stroll
+    and stroll == app.visit.stroll
 }
 
 fn help(stage: Stage) -> Str {

@@ -1,11 +1,12 @@
 // The window's size, and playing with Caps Lock on. Each key's job is tested with its subject.
-import ./rolling { Putt }
 import ./testing/keys { escape, left }
 import ./testing/player { Player }
+import ./visit { Visit }
 
 test "a window that's too small says so, and only q works" {
   var player = Player(1, (79, 24))
-  expect player.press("w").contains("at least 80 by 24") and player.app.stroll.steps_left() == 20
+  expect player.press("w").contains("at least 80 by 24")
+    and player.app.visit.stroll.steps_left() == 20
   _ = player.press("q")
   expect player.session.has_quit()
 }
@@ -37,11 +38,11 @@ test "capitals walk, tee, aim, work the review and quit" {
 
 // Returns the state of the game after these keys and then a letter. The letter comes after a pause,
 // since Esc and O at once are how a terminal begins a function key.
-fn after_keys(lead: Str, letter: Char, size: (Int, Int)) -> (Text, Stroll, Putt, Bool) {
+fn after_keys(lead: Str, letter: Char, size: (Int, Int)) -> (Text, Visit, Bool) {
   var player = Player(3, size)
   _ = player.press(lead)
   screen = player.press("{letter}")
-  (screen, player.app.stroll, player.app.putt, player.session.has_quit())
+  (screen, player.app.visit, player.session.has_quit())
 }
 
 test "every capital does just what its small letter does, at every stage" {

@@ -31,10 +31,12 @@ pub fn Player.press(edit self, keys: Str) -> Text {
 }
 
 // Goes from the stroll to having this putt lined up, or the nearest that the keys can choose.
-pub fn Player.line_up(edit self, putt: Putt) -> Text { @press(keys_to_line_up(@app.putt, putt)) }
+pub fn Player.line_up(edit self, putt: Putt) -> Text {
+  @press(keys_to_line_up(@app.visit.putt, putt))
+}
 
 // Lines up the putt, strikes it and skips to its review.
-pub fn Player.play(edit self, putt: Putt) -> Text { @press(keys_to_play(@app.putt, putt)) }
+pub fn Player.play(edit self, putt: Putt) -> Text { @press(keys_to_play(@app.visit.putt, putt)) }
 
 pub fn Player.play_best(edit self) -> Text { @play(@app.green.best) }
 
