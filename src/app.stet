@@ -21,7 +21,7 @@ pub table Way | change: Int {
 pub type Stage = walking | aiming | rolling(Shot, tick: Size) | reviewing(Shot, Page)
 
 // `visit` is to the green that she's on, and `kept` has one for each other green that she left
-// without putting.
+// without putting. The claims take the fields in order, and their terms are at the end of the file.
 pub type App {
   pub readonly green: Green,
   pub readonly visit: Visit,
@@ -29,80 +29,54 @@ pub type App {
   pub readonly record: Record,
   kept: Map<Number, Visit> = Map(),
 }
-  // She's on the green that its number stands for, and only moving on or leafing changes that.
+  // Her green is the one that its number stands for, and only moving on or leafing changes it.
   claim identical(@green, Green.new(@green.number))
   claim every method except [next_green, leaf, go_to] { identical(@green, old @green) }
 
-  // Each visit belongs on its own green, and none is kept for the green that she's on.
+  // Her visit belongs on this green. Her tee stays where she set it until she has another stroll,
+  // and nothing about the visit changes from the strike on.
   claim @visit.belongs_on(@green)
-  claim every number, visit in @kept {
-    number != @green.number and visit.belongs_on(Green.new(number))
+  claim every method except [set_tee, try_again, next_green, leaf, go_to] {
+    @visit.stroll.tee == old @visit.stroll.tee
+  }
+  claim every method {
+    if not @is_before_putt() { @visit == old @visit }
   }
 
-  // The ball that she watches and reviews is the putt that she lined up, rolled on this green.
-  claim if @stage is :rolling(shot, _) | :reviewing(shot, _) {
-    identical(shot, Shot.new(@green, @visit.putt))
-  }
-
-  // A review always opens on its usual page.
-  claim every method except [turn_page] {
-    if @stage is :reviewing(_, :feet) { old @stage is :reviewing(_, :feet) }
-  }
-
-  // Only a strike takes her past the stroll and the aim.
+  // Her stage gets past the stroll and the aim only by a strike, and back only with another stroll.
+  // The ball in it is the putt that she lined up, and a review always opens on its usual page.
   claim every method except [strike] {
     if (old self).is_before_putt() { @is_before_putt() }
-  }
-
-  // The strike leaves her stroll as it was, and it never changes after that. All that she can do is
-  // start another.
-  claim every method {
-    if not @is_before_putt() { @visit.stroll == old @visit.stroll }
   }
   claim every method except [try_again, next_green, go_to] {
     if not (old self).is_before_putt() { not @is_before_putt() }
   }
-
-  // Until she putts on a green, she pays a step for each foot that she moves there and gets none
-  // back, wherever she goes in between.
-  claim every method {
-    every number: Number {
-      (number == old @green.number and (old self).is_before_putt() and not @is_before_putt())
-        or has_paid_her_way((old self).visit_to(number), @visit_to(number))
-    }
+  claim if @stage is :rolling(shot, _) | :reviewing(shot, _) {
+    identical(shot, Shot.new(@green, @visit.putt))
+  }
+  claim every method except [turn_page] {
+    if @stage is :reviewing(_, :feet) { old @stage is :reviewing(_, :feet) }
   }
 
-  // A green that she leaves keeps her whole stroll and her putt, whatever she does on the others.
+  // Her record changes only when she strikes, or takes in another window's putts.
+  claim every method except [strike, catch_up] { identical(@record, old @record) }
+
+  // Her kept visits each belong on another green, and stay as she left them.
+  claim every number, visit in @kept {
+    number != @green.number and visit.belongs_on(Green.new(number))
+  }
   claim every method {
     every number: Number {
       number == @green.number or @visit_to(number) == (old self).visit_to(number)
     }
   }
 
-  // Her tee stays where she set it until she has another stroll.
-  claim every method except [set_tee, try_again, next_green, leaf, go_to] {
-    @visit.stroll.tee == old @visit.stroll.tee
-  }
-
-  // Walking, aiming, watching again, leafing and moving on all leave the record as it is.
-  claim every method except [strike, catch_up] { identical(@record, old @record) }
-
-spec fn App.is_before_putt(self) -> Bool { @stage is :walking | :aiming }
-
-// What she has begun on this green, and hasn't ended with a putt.
-spec fn App.visit_to(self, number: Number) -> Visit? {
-  if number == @green.number and @is_before_putt() { @visit } else { @kept.get(number) }
-}
-
-// She's strolling this green as she left it, or else as if she had started on it.
-spec fn App.has_arrived_from(self, before: App) -> Bool {
-  @stage is :walking
-    and if before.visit_to(@green.number) is some(left) {
-      @visit == left
-    } else {
-      @visit.is_fresh(@green)
+  // Her steps on a green, current or kept, go one to a foot. Only a strike there gives any back.
+  claim every method except [strike] {
+    every number: Number {
+      has_paid_her_way((old self).visit_to(number), @visit_to(number))
     }
-}
+  }
 
 pub fn App.new(number: Number, take record: Record) -> App {
   claim result.green.number == number and identical(result.record, record)
@@ -134,12 +108,15 @@ pub fn App.move(edit self, direction: Direction) {
 
   match @stage {
     :walking => @visit.stroll.step(@green.ground, direction)
-    :aiming => @visit.putt = Putt {
-      aim: Aim.of(@visit.putt.aim + direction.x * aim_step) else @visit.putt.aim,
-      strength: Strength.of(@visit.putt.strength + direction.y * strength_step)
-        else @visit.putt.strength,
-    }
+    :aiming => @visit.putt = nudged(@visit.putt, direction)
     :rolling(_, _) | :reviewing(_, _) => {}
+  }
+}
+
+fn nudged(putt: Putt, direction: Direction) -> Putt {
+  Putt {
+    aim: Aim.of(putt.aim + direction.x * aim_step) else putt.aim,
+    strength: Strength.of(putt.strength + direction.y * strength_step) else putt.strength,
   }
 }
 
@@ -166,31 +143,17 @@ pub fn App.walk_on(edit self) {
 
 // The putt counts from this moment, so she can't quit to dodge a miss. `id` has to be a new one.
 pub fn App.strike(edit self, id: Str) {
-  claim if old @stage is not :aiming { identical(self, old self) }
+  claim if old @stage is :aiming { @stage is :rolling(_, 0) } else { identical(self, old self) }
+
+  // The record gains just this putt, and counts it under its outcome.
   claim if old @stage is :aiming and not (old @record).attempts.has(id) {
     @stage is :rolling(shot, _)
+      and @record.attempts.get(id) == Attempt.new(@green, shot, @visit.stroll.tee)
       and @record.attempts.size == (old @record).attempts.size + 1
       and every outcome: Outcome {
         @record.count(outcome)
           == (old @record).count(outcome) + if outcome == shot.outcome { 1 } else { 0 }
       }
-  }
-
-  // What rolls is the putt that she lined up, and the record has it under this green and her aim.
-  claim if old @stage is :aiming {
-    @visit.putt == old @visit.putt
-      and @stage is :rolling(shot, 0)
-      and identical(shot, Shot.new(@green, @visit.putt))
-  }
-
-  claim if old @stage is :aiming and not (old @record).attempts.has(id) {
-    @stage is :rolling(shot, _)
-      and @record.attempts.get(id) is some(attempt)
-      and attempt == Attempt.new(@green, shot, old @visit.stroll.tee)
-      and attempt.green == @green.number
-      and attempt.outcome == shot.outcome
-      and attempt.allowed == @green.allowance(@visit.putt)
-      and attempt.needed == @green.allowance(@green.best)
   }
 
   // Her earlier putts stay as they were, and ahead of this one.
@@ -231,7 +194,10 @@ pub fn App.watch_again(edit self) {
 // She gets a fresh stroll, and her last putt is still lined up.
 pub fn App.try_again(edit self) {
   claim if old @stage is :reviewing(_, _) {
-    @stage is :walking and @visit.stroll.steps_left() == 20 and @visit.stroll.tee is none
+    @stage is :walking
+      and @visit.stroll.steps_left() == 20
+      and @visit.stroll.tee is none
+      and @visit.putt == old @visit.putt
   } else {
     identical(self, old self)
   }
@@ -286,4 +252,21 @@ pub fn App.catch_up(edit self, saved: Record) {
   claim @record.attempts.keys().first_items(saved.attempts.size) == saved.attempts.keys()
 
   @record.catch_up(saved)
+}
+
+spec fn App.is_before_putt(self) -> Bool { @stage is :walking | :aiming }
+
+// What she has begun on this green, and hasn't ended with a putt.
+spec fn App.visit_to(self, number: Number) -> Visit? {
+  if number == @green.number and @is_before_putt() { @visit } else { @kept.get(number) }
+}
+
+// She's strolling this green as she left it, or else as if she had started on it.
+spec fn App.has_arrived_from(self, before: App) -> Bool {
+  @stage is :walking
+    and if before.visit_to(@green.number) is some(left) {
+      @visit == left
+    } else {
+      @visit.is_fresh(@green)
+    }
 }
