@@ -4,6 +4,7 @@ import ./green { Green, Number }
 import ./ground
 import ./rolling { Aim, Putt }
 import ./shot { Shot }
+import ./testing/keys { left, up }
 import ./testing/player { Player, review_of }
 import ./testing/screen { Review, dotted_cells, inches_right }
 
@@ -24,6 +25,29 @@ test "the review shows the contours, the miss and the stretch that bent the ball
     is_marked = rows[row].any(run => run.style.reverse and run.text != "⠒⠒")
     expect is_marked == (10 <= row <= 13)
   }
+}
+
+test "the example in README.md runs as shown" {
+  var player = Player(4)
+  expect player.press("").contains("20 steps left")
+  _ = player.press(up.repeat(7))
+  expect player.screen().panel_words().contains("Falls right 4%")
+  aiming = player.press("t\r" + left.repeat(7))
+  expect aiming.contains("14 in left of the cup") and aiming.contains("14 ft on level ground")
+  _ = player.press(" \r")
+  shown = """
+    Missed low
+    10 in right, and 2 ft 4 in past.
+
+    ⠒⠒ You   14 in left, 14 ft
+    ⠒⠒ Best  30 in left, 13 ft
+    Too little curve, too firm.
+
+    ⠒⠒ Bent most from 6 to 9 ft out
+    That took the ball 9 in right.
+    Your tee was on it. Well chosen.
+    """
+  expect player.screen().panel().starts_with(shown) and player.screen().marks() == "▼"
 }
 
 test "any putt's review fits on the screen" (number: Number, putt: Putt) {
