@@ -73,8 +73,8 @@ Fair greens are checked at run time, and it's proved that no green skips the che
 ## What's only tested
 - Tests check that the slope, the roll and the heights agree, that greens are gentle between the whole feet, that every ball stops, and when a ball drops.
 - They check that a green's number has a fair layout, and that greens and putts stay the same from one version to the next.
-- They check finding the stretch that bent the ball most, judging pace, and which green `n` picks.
+- They check how pace is judged, which green `n` picks, and which part of the ball's path is marked as the stretch that bent it most.
 - They check what each key does, where the green's edge is, and that the screen's words and pictures are true, fit the window, show with few colors and give nothing away before the putt.
-- They check that ids are new, that older records keep their marks and verdicts, and that saves reach the disk, even with several windows, crashes and a failing disk.
+- They check that ids are new, that the record's file is read rightly, that older records keep their marks and verdicts, and that saves reach the disk, even with several windows, crashes and a failing disk.
 
 It isn't proved that the program can't crash.
